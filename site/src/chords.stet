@@ -1,0 +1,32 @@
+// A chord is the set of pitches that sound, whoever stands on them.
+import ./leaps { Pitch, pitch_count }
+
+// Each pitch has one bit, and C has the lowest.
+pub type Chord { bits: u16 }
+
+pub fn Chord.has(self, pitch: Pitch) -> Bool { ((@bits >> pitch) & 1) == 1 }
+
+pub fn Chord.of(pitches: [Pitch]) -> Chord {
+  claim every pitch: Pitch { result.has(pitch) == pitches.has(pitch) }
+
+  var bits: u16 = 0
+  for pitch in pitches { bits |= 1 << pitch }
+  Chord { bits }
+}
+
+// The chord's pitches, upward from C.
+pub fn Chord.pitches(self) -> List<Pitch> {
+  var pitches = List<Pitch>()
+  for pitch in 0..pitch_count {
+    if @has(pitch) { pitches.push(pitch) }
+  }
+
+  pitches
+}
+
+pub fn Chord.transposed(self, semitones: Int) -> Chord {
+  Chord.of(@pitches().map(pitch => leaps.wrap(pitch + semitones)))
+}
+
+// Of a chord's twelve transpositions, the one that's packed closest above C has the least.
+pub fn Chord.spread(self) -> Int { @bits }
