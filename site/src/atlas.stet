@@ -2,6 +2,7 @@
 import ./chords { Chord }
 import ./leaps { Places, all_fit, follow }
 import ./search { Route }
+import ./trips { Trip }
 
 pub type Atlas { pub readonly start: Places, pub readonly routes: Map<Chord, Route> }
   // Only reachable chords are listed, and each route really ends on its chord.
@@ -33,4 +34,14 @@ pub fn Atlas.new(start: Places) -> Atlas {
   }
 
   Atlas { start, routes }
+}
+
+// The trip that the page plays when this chord is chosen. It's none if the chord is out of reach.
+pub fn Atlas.trip_to(self, chord: Chord) -> Trip? {
+  claim (result is none) == not @routes.has(chord)
+  claim if result is some(trip) {
+    trip.start() == @start and Chord.of(trip.end()) == chord and trip.leaps == @routes[chord]
+  }
+
+  Trip.along(@start, try @routes.get(chord))
 }

@@ -38,3 +38,9 @@ test "the distances agree with another program's" {
   expect counts_by_distance([0, 4, 7, 11]) == [1, 12, 67, 156, 144, 33, 1]
   expect counts_by_distance([0, 2, 4, 7, 9]) == [1, 17, 116, 291, 274, 114, 19, 2]
 }
+
+test "there's a trip to a chord only if it can be reached" {
+  atlas = Atlas([0, 4, 7])
+  expect atlas.trip_to(Chord.of([0, 4, 5]))?.stops == [[0, 4, 7], [0, 4, 5]]
+  expect atlas.trip_to(Chord.of([0, 3, 7])) is none
+}

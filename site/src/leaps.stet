@@ -18,8 +18,8 @@ pub data Leap { leaper: Child, over: Child } where leaper != over
 // Whether both children are among the first `child_count`.
 pub fn Leap.fits(self, child_count: Int) -> Bool { @leaper < child_count and @over < child_count }
 
-pub fn all_fit(leaps: [Leap], child_count: Int) -> Bool {
-  leaps.all(leap => leap.fits(child_count))
+pub spec fn all_fit(leaps: [Leap], child_count: Int) -> Bool {
+  every leap in leaps { leap.fits(child_count) }
 }
 
 pub fn wrap(semitones: Int) -> Pitch { semitones.floor_mod(pitch_count) }

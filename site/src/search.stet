@@ -77,7 +77,7 @@ pub fn shortest_routes(start: Places) -> Map<Places, Route> {
 
 // Adds a route to whatever is new one leap on from these places, and returns what was new.
 fn surround(edit routes: Map<Places, Route>, places: Places, choices: [Leap]) -> List<Places> {
-  require routes.has(places) and all_fit(choices, places.size)
+  proved require routes.has(places) and all_fit(choices, places.size)
   claim every known, route in old routes { routes.get(known) == route }
   claim every leap in choices { routes.has(after(places, leap)) }
   claim every end in result { routes.has(end) and not (old routes).has(end) }

@@ -1,0 +1,51 @@
+// What the player decides: where the children start, and the order of leaps that they repeat.
+import ./leaps { Child, Leap, Pitch, Places, fewest_children, most_children }
+
+// Twelve leaps already make journeys of nearly a thousand chords.
+pub const longest_order = 12
+
+pub data Plan { start: Places, order: List<Leap> }
+  where order.size <= longest_order and order.all(leap => leap.fits(start.size))
+
+pub fn Plan.has_room(self) -> Bool { @order.size < longest_order }
+
+pub fn Plan.with_start(self, child: Child, pitch: Pitch) -> Plan {
+  require child < @start.size
+
+  var start = @start
+  start[child] = pitch
+  Plan { ..self, start }
+}
+
+pub fn Plan.with_leap(self, leap: Leap) -> Plan {
+  require @has_room() and leap.fits(@start.size)
+
+  Plan { ..self, order: @order + [leap] }
+}
+
+pub fn Plan.without_leap(self, position: Size) -> Plan {
+  Plan { ..self, order: @order[..position] + @order[position + 1..] }
+}
+
+pub fn Plan.with_leap_moved(self, from: Size, to: Size) -> Plan {
+  var order = @order
+  order.insert(to, order.remove(from))
+  Plan { ..self, order }
+}
+
+// A newcomer starts on the first free pitch round the circle of fifths from the last child.
+pub fn Plan.with_another_child(self) -> Plan {
+  require @start.size < most_children
+
+  var pitch = @start[@start.size - 1]
+  while @start.has(pitch) { pitch = leaps.wrap(pitch + 7) }
+  Plan { ..self, start: @start + [pitch] }
+}
+
+// The last child goes home, and every leap that they were part of goes too.
+pub fn Plan.without_last_child(self) -> Plan {
+  require @start.size > fewest_children
+
+  staying = @start.size - 1
+  Plan { start: @start[..staying], order: @order.filter(leap => leap.fits(staying)) }
+}
