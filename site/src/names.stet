@@ -1,6 +1,15 @@
-// What musicians call pitches and chords.
+// What the children are called, and what musicians call pitches and chords.
 import ./chords { Chord }
-import ./leaps { Pitch, pitch_count }
+import ./leaps { Child, Leap, Pitch }
+
+// No name begins with a letter from A to G, so an initial can't be taken for a pitch.
+const child_names: List<Text> = ["Milo", "Juno", "Pip", "Rosa", "Theo"]
+
+pub fn child_name(child: Child) -> Text { child_names[child] }
+
+pub fn initial(child: Child) -> Text { child_names[child].first_bytes(1) }
+
+pub fn leap_name(leap: Leap) -> Text { "{child_name(leap.leaper)} over {child_name(leap.over)}" }
 
 const pitch_names: List<Text> = ["C", "C♯", "D", "E♭", "E", "F", "F♯", "G", "A♭", "A", "B♭", "B"]
 

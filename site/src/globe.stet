@@ -1,0 +1,81 @@
+// The globe, with the children on its equator and their chord drawn across it.
+import ./chords { Chord }
+import ./figure { Figure }
+import ./leaps { Child, Leap, Pitch, Places, pitch_count }
+import ./names
+import ./planet { Planet }
+import ./stage { Flight, Pose, angle_of, globe_radius, point_at }
+
+const label_radius = 169.0
+const chord_radius = 146.0
+
+pub view Globe(places: Places, coming: Leap?, flight: Flight?) {
+  live poses = List.filled_by(places.size, child => stage.pose(places, child, flight))
+
+  <svg class="globe" viewBox="-300 -300 600 600" role="img" aria-label={description(places)}>
+    <Planet/>
+    if coming is some(leap) { <Aim places={places} leap={leap}/> }
+    <polygon class="chord" points={stage.polygon(@poses.map(pose => pose.angle), chord_radius)}/>
+    for pitch in 0..pitch_count { <PitchMark pitch={pitch} is_taken={places.has(pitch)}/> }
+    <ChordName places={places}/>
+    for child, pose in @poses key child { <Standing child={child} pose={pose}/> }
+  </svg>
+}
+
+fn description(places: Places) -> Text {
+  whereabouts = List.filled_by(places.size, child => {
+    "{names.child_name(child)} on {names.pitch_name(places[child])}"
+  })
+
+  "The globe, with {whereabouts.join(", ")}"
+}
+
+view PitchMark(pitch: Pitch, is_taken: Bool) {
+  <g
+    class="pitch"
+    class.taken={is_taken}
+    transform="translate({point_at(angle_of(pitch), label_radius).text()})"
+  >
+    <circle r="14.5"/>
+    <text y="5.5">{names.pitch_name(pitch)}</text>
+  </g>
+}
+
+view ChordName(places: Places) {
+  live spelling = names.spell(Chord.of(places))
+
+  <g class="chord-name">
+    if @spelling.shape.title is some(title) {
+      <text class="root" y="4">{names.pitch_name(@spelling.root)}</text>
+      <text class="kind" y="34">{title}</text>
+    } else {
+      <text class="notes" y="9">{@spelling.notes()}</text>
+    }
+  </g>
+}
+
+// Shows a leap before it's made: its path, and the mirror that runs through the child who ducks.
+view Aim(places: Places, leap: Leap) {
+  <g class="child-{leap.over}">
+    <path class="mirror" d="M0-152 V152" transform="rotate({angle_of(places[leap.over])})"/>
+  </g>
+  <g class="child-{leap.leaper}">
+    <polyline class="path" points={stage.outline(stage.flight_path(places, leap))}/>
+    <path
+      class="landing"
+      d="M-7 {-globe_radius - 15.0} l7 11 7-11Z"
+      transform="rotate({angle_of(leaps.after(places, leap)[leap.leaper])})"
+    />
+  </g>
+}
+
+view Standing(child: Child, pose: Pose) {
+  <circle class="corner child-{child}" cy={-chord_radius} r="5" transform="rotate({pose.angle})"/>
+  <g
+    class="child"
+    data-name={names.child_name(child)}
+    transform="rotate({(pose.angle + pose.aside).to_fixed(1)}) translate(0 {(-globe_radius - pose.height).to_fixed(1)})"
+  >
+    <Figure child={child} stretch={pose.stretch} crouch={pose.crouch}/>
+  </g>
+}
