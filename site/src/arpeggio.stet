@@ -29,7 +29,7 @@ pub fn key_from(lowest: Int, pitch: Pitch) -> Key {
 
 // Each rung keeps to its own octave. That spreads out pitches that would clash side by side, and a
 // leap leaves the other children's keys just where they were.
-fn ladder(places: Places) -> List<Key> {
+pub fn ladder(places: Places) -> List<Key> {
   claim result.size == 5
   claim every key in result { places.has(pitch_of(key)) }
   claim every pitch in places {

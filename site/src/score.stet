@@ -1,0 +1,42 @@
+// Says which notes are played for a chord, and when.
+import ./arpeggio { Pattern, beats_in_bar, key_from }
+import ./chords { Chord }
+import ./leaps { Pitch, Places }
+import ./names
+import ./speaker { Instrument, Note }
+
+// Each chord lasts one bar, so the tempo counts chords.
+pub type Tempo = Int where 16 <= it <= 80
+
+pub data Style { tempo: Tempo = 36, pattern: Pattern = :rolling, instrument: Instrument = :harp }
+
+pub fn Style.bar_length(self) -> Duration { 1m / @tempo }
+
+pub fn Style.beat_length(self) -> Duration { @bar_length() / beats_in_bar }
+
+// A bar that begins after `delay`. If it begins with a landing, that note rings out above it.
+pub fn bar(places: Places, landed_on: Pitch?, style: Style, delay: Duration) -> List<Note> {
+  var notes = List<Note>()
+  for beat, key in arpeggio.arpeggio(places, style.pattern) {
+    notes.push(Note {
+      key,
+      voice: :lead(style.instrument),
+      delay: delay + style.beat_length() * beat,
+    })
+  }
+
+  notes.push(Note { key: key_from(38, names.spell(Chord.of(places)).root), voice: :bass, delay })
+  if landed_on is some(pitch) {
+    notes.push(Note { key: key_from(76, pitch), voice: :chime, delay })
+  }
+
+  notes
+}
+
+// The whole chord in one quick sweep, for someone who's trying things out.
+pub fn strum(places: Places, style: Style) -> List<Note> {
+  keys = arpeggio.ladder(places)
+  List.filled_by(keys.size, rung => {
+    Note { key: keys[rung], voice: :lead(style.instrument), delay: 35ms * rung }
+  })
+}
