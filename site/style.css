@@ -7,6 +7,15 @@
   color-scheme: dark;
   --night: #0c1030;
   --cream: #f3e7c9;
+  --background: var(--night);
+  --card: #141a42;
+  --popover: #1a2150;
+  --muted: #1a2150;
+  --secondary: #222a60;
+  --accent: #2a336e;
+  --border: #2b3468;
+  --input: #7580b8;
+  --muted-foreground: #aab4dc;
   --radius: 10px;
   --font-heading: "Iowan Old Style", "Palatino Linotype", Palatino, Georgia, "Liberation Serif", serif;
 }

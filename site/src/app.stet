@@ -1,17 +1,32 @@
+import widgets/tooltips
+import ./deck
 import ./globe { Globe }
-import ./leaps { Leap }
-import ./score
+import ./player
 import ./speaker { Speaker }
 import ./synth { Synth }
 
 with Speaker = Synth {}
 
 view Page() {
-  <main class="flow narrow">
-    <h1>"Leapfrog Around the Octave"</h1>
-    <button on.click={Speaker.play(score.bar([0, 4, 7, 11], none, score.Style {}, 0s))}>
-      "Play"
-    </button>
-    <Globe places={[0, 4, 7, 11]} coming={Leap { leaper: 3, over: 1 }} flight={none}/>
+  <main>
+    <header>
+      <h1>"Leapfrog " <em>"Around the Octave"</em></h1>
+      <p>
+        "One child vaults another, lands equally far beyond, and the chord changes by one note."
+      </p>
+    </header>
+    <section class="stage" aria-label="The globe">
+      <div class="sky">
+        <Globe
+          places={player.places}
+          coming={player.coming}
+          flight={player.flight}
+          ringing={player.ringing}
+        />
+      </div>
+      <deck.Caption/>
+      <div class="controls"><deck.Transport/><deck.SoundSettings/></div>
+    </section>
+    <tooltips.Tooltips/>
   </main>
 }

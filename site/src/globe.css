@@ -1,10 +1,13 @@
 .globe { display: block; width: 100%; overflow: visible; user-select: none; }
 text { text-anchor: middle; }
 
-.pitch circle { fill: transparent; transition: fill 0.2s; }
+.disc { fill: transparent; transition: fill 0.2s; }
 .pitch text { fill: #aab4dc; font-size: 16px; font-weight: 600; transition: fill 0.2s; }
-.pitch.taken circle { fill: var(--cream); }
+.taken .disc { fill: var(--cream); }
 .pitch.taken text { fill: var(--night); }
+
+.halo { fill: #ffd98a; opacity: 0; transition: opacity 0.7s, scale 0.7s; }
+.ringing .halo { opacity: 0.55; scale: 1.6; transition-duration: 0.06s; }
 
 .chord {
   fill: rgb(10 14 44 / 0.5);

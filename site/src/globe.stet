@@ -9,14 +9,16 @@ import ./stage { Flight, Pose, angle_of, globe_radius, point_at }
 const label_radius = 169.0
 const chord_radius = 146.0
 
-pub view Globe(places: Places, coming: Leap?, flight: Flight?) {
+pub view Globe(places: Places, coming: Leap?, flight: Flight?, ringing: Pitch?) {
   live poses = List.filled_by(places.size, child => stage.pose(places, child, flight))
 
   <svg class="globe" viewBox="-300 -300 600 600" role="img" aria-label={description(places)}>
     <Planet/>
     if coming is some(leap) { <Aim places={places} leap={leap}/> }
     <polygon class="chord" points={stage.polygon(@poses.map(pose => pose.angle), chord_radius)}/>
-    for pitch in 0..pitch_count { <PitchMark pitch={pitch} is_taken={places.has(pitch)}/> }
+    for pitch in 0..pitch_count {
+      <PitchMark pitch={pitch} is_taken={places.has(pitch)} is_ringing={ringing == pitch}/>
+    }
     <ChordName places={places}/>
     for child, pose in @poses key child { <Standing child={child} pose={pose}/> }
   </svg>
@@ -30,13 +32,15 @@ fn description(places: Places) -> Text {
   "The globe, with {whereabouts.join(", ")}"
 }
 
-view PitchMark(pitch: Pitch, is_taken: Bool) {
+view PitchMark(pitch: Pitch, is_taken: Bool, is_ringing: Bool) {
   <g
     class="pitch"
     class.taken={is_taken}
+    class.ringing={is_ringing}
     transform="translate({point_at(angle_of(pitch), label_radius).text()})"
   >
-    <circle r="14.5"/>
+    <circle class="halo" r="14.5"/>
+    <circle class="disc" r="14.5"/>
     <text y="5.5">{names.pitch_name(pitch)}</text>
   </g>
 }

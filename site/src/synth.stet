@@ -73,7 +73,7 @@ fn fader_into(context: BaseAudioContext, hall: GainNode) -> GainNode {
 }
 
 fn build_hall(context: BaseAudioContext) -> GainNode {
-  entrance = GainNode(context, gain: 0.6)
+  entrance = GainNode(context, gain: 0.85)
   echo = ConvolverNode(context, buffer: fading_noise(context))
   echo_level = GainNode(context, gain: 0.55)
   limiter = DynamicsCompressorNode(context, threshold: -10, ratio: 8)

@@ -1,0 +1,97 @@
+// The controls under the globe.
+import icons { Icon }
+import ./arpeggio { Pattern }
+import ./leaps { Leap, Places }
+import ./names { child_name, pitch_name }
+import ./player
+import ./score { Style }
+import ./speaker { Instrument }
+
+pub view Caption() {
+  <p class="caption">
+    if player.coming is some(leap) {
+      <b class="child-{leap.leaper}">{child_name(leap.leaper)}</b>
+      " leaps over "
+      <b class="child-{leap.over}">{child_name(leap.over)}</b>
+      {landing_words(player.places, leap)}
+    } else {
+      "Nobody has a leap to make yet."
+    }
+  </p>
+}
+
+fn landing_words(places: Places, leap: Leap) -> Text {
+  (from, to) = (places[leap.leaper], leaps.after(places, leap)[leap.leaper])
+  if from != to { return ", from {pitch_name(from)} to {pitch_name(to)}" }
+  if from == places[leap.over] { return ", on the spot" }
+  ", right round the globe and back to {pitch_name(from)}"
+}
+
+pub view Transport() {
+  <div class="transport" role="group" aria-label="Playback">
+    <button
+      class="ghost icon"
+      aria-label="Back to the start"
+      data-tip="Back to the start"
+      on.click={player.go_to(0)}
+    >
+      <Icon name={icons.skip_back}/>
+    </button>
+    <button
+      class="ghost icon"
+      aria-label="One leap back"
+      data-tip="One leap back"
+      on.click={player.step_back()}
+    >
+      <Icon name={icons.chevron_left}/>
+    </button>
+    <button class="primary play" on.click={player.toggle()}>
+      if player.is_playing {
+        <Icon name={icons.pause}/>"Pause"
+      } else {
+        <Icon name={icons.play}/>"Play"
+      }
+    </button>
+    <button
+      class="ghost icon"
+      aria-label="One leap on"
+      data-tip="One leap on"
+      disabled={player.coming is none}
+      on.click={player.step()}
+    >
+      <Icon name={icons.chevron_right}/>
+    </button>
+  </div>
+}
+
+pub view SoundSettings() {
+  <div class="settings">
+    <label>
+      <span>"{player.style.tempo} chords a minute"</span>
+      <input
+        type="range"
+        aria-label="Tempo"
+        min="16"
+        max="80"
+        value={player.style.tempo}
+        on.input={player.set_style(Style { ..player.style, tempo: value })}
+      />
+    </label>
+    <select
+      aria-label="Arpeggio"
+      value={player.style.pattern}
+      on.change={player.set_style(Style { ..player.style, pattern: value })}
+    >
+      for pattern in Pattern.all { <option value={pattern.name}>{pattern.label}</option> }
+    </select>
+    <select
+      aria-label="Instrument"
+      value={player.style.instrument}
+      on.change={player.set_style(Style { ..player.style, instrument: value })}
+    >
+      for instrument in Instrument.all {
+        <option value={instrument.name}>{instrument.label}</option>
+      }
+    </select>
+  </div>
+}

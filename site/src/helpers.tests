@@ -1,0 +1,30 @@
+// What the page tests share.
+import test_tabs { BrowserTab, css }
+import ./arpeggio
+import ./names
+import ./speaker { Note, Speaker }
+
+// A speaker that makes no sound. Its calls are what the tests listen to.
+pub data Listener {}
+
+pub Listener is Speaker {
+  fn play(self, _notes: List<Note>) {}
+
+  fn hush(self) {}
+}
+
+// The name of the chord in each batch of notes that the speaker has been given.
+pub fn chords_heard() -> List<Text> {
+  Speaker.play.calls.map(call => {
+    names.chord_name(call.args.notes.map(note => arpeggio.pitch_of(note.key)))
+  })
+}
+
+pub fn chord_shown(tab: BrowserTab) -> Text { tab.texts(css(".chord-name text")).join(" ") }
+
+pub fn caption(tab: BrowserTab) -> Text { tab.texts(css(".caption")).join("") }
+
+// Where a child is drawn, as their angle round the globe and their distance from its center.
+pub fn drawn_at(tab: BrowserTab, name: Str) -> Text? {
+  tab.attribute(css(".child[data-name={name}]"), "transform")
+}

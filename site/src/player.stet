@@ -1,0 +1,140 @@
+// Takes the children along the studio's trip, and keeps the sound in time with them.
+import ./arpeggio
+import ./leaps { Leap, Pitch }
+import ./score { Style }
+import ./speaker { Speaker }
+import ./stage { Flight }
+import ./studio
+
+// How many of the trip's leaps have been made.
+pub var position = 0
+pub var style = Style {}
+
+// The pitch that the arpeggio has got to.
+pub var ringing: Pitch? = none
+var flight_progress: F64? = none
+
+pub live is_playing = play.running
+pub live places = studio.trip.stops[@position]
+
+// Which of the trip's leaps is next. A journey ends where it began, and goes round again.
+pub live next_index: Int? = if studio.trip.leaps.is_empty() {
+  none
+} else {
+  @position % studio.trip.leaps.size
+}
+
+pub live coming: Leap? = @next_index.map(index => studio.trip.leaps[index])
+pub live flight = flight_of(@coming, @flight_progress)
+
+live flight_time = min(@style.bar_length() * 9 / 20, 900ms)
+
+fn flight_of(leap: Leap?, progress: F64?) -> Flight? {
+  Flight { leap: try leap, progress: try progress }
+}
+
+pub fn set_style(style: Style) { @style = style }
+
+pub fn toggle() {
+  was_playing = @is_playing
+  pause()
+  if not was_playing { play() }
+}
+
+// A child who's in the air goes back to where they took off.
+pub fn pause() {
+  play.stop()
+  hop.stop()
+  follow_arpeggio.stop()
+  @flight_progress = none
+  @ringing = none
+  Speaker.hush()
+}
+
+// Goes straight to a stop. The music carries on from there, or else its chord is strummed.
+pub fn go_to(stop: Int) {
+  was_playing = @is_playing
+  pause()
+  @position = stop
+  if was_playing { play() } else { Speaker.play(score.strum(@places, @style)) }
+}
+
+pub fn step_back() { go_to(max(@position - 1, 0)) }
+
+// Makes one leap, and stops there. A leap that's still in the air lands first.
+pub fn step() {
+  if @flight_progress is not none { land() }
+  pause()
+  hop()
+}
+
+action hop() {
+  restart if running
+
+  if @coming is not none { _ = await leap_and_land(Clock.monotonic() + @flight_time) }
+}
+
+// A child takes off near the end of each bar, so as to land on the first beat of the next.
+action play() {
+  restart if running
+
+  Speaker.play(score.bar(@places, none, @style, 0s))
+  follow_arpeggio(@style)
+  var downbeat = Clock.monotonic() + @style.bar_length()
+  while @coming is not none {
+    await sleep(downbeat - @flight_time - Clock.monotonic())
+    downbeat = await leap_and_land(downbeat)
+  }
+
+  await sleep(downbeat - Clock.monotonic())
+}
+
+// The next bar is handed to the speaker at takeoff, so a busy page can't make it late. This returns
+// when that bar ends. If the downbeat has all but gone, as after a laptop's sleep, it picks
+// another.
+fn leap_and_land(downbeat: MonotonicTime) -> MonotonicTime {
+  takeoff = Clock.monotonic()
+  landing = if downbeat - takeoff < 100ms { takeoff + @flight_time } else { downbeat }
+  played_in = copy @style
+  index = @next_index else panic("there's no leap to make")
+  landed = studio.trip.stops[index + 1]
+  Speaker.play(
+    score.bar(landed, landed[studio.trip.leaps[index].leaper], played_in, landing - takeoff)
+  )
+
+  @flight_progress = 0.0
+  fly(takeoff, landing)
+  await sleep(landing - takeoff)
+  land()
+  follow_arpeggio(played_in)
+  landing + played_in.bar_length()
+}
+
+fn land() {
+  @flight_progress = none
+  if @next_index is some(index) { @position = index + 1 }
+}
+
+// Only the picture follows the frames, since a hidden tab gets none and the music has to go on.
+action fly(takeoff: MonotonicTime, landing: MonotonicTime) {
+  restart if running
+
+  if Window.matches_media("(prefers-reduced-motion: reduce)") { return }
+  loop {
+    _ = await Window.next_frame()
+    if @flight_progress is none { return }
+    flown = (Clock.monotonic() - takeoff).float_seconds() / (landing - takeoff).float_seconds()
+    @flight_progress = min(flown, 1.0)
+  }
+}
+
+action follow_arpeggio(style: Style) {
+  restart if running
+
+  for key in arpeggio.arpeggio(@places, style.pattern) {
+    @ringing = arpeggio.pitch_of(key)
+    await sleep(style.beat_length())
+  }
+
+  @ringing = none
+}

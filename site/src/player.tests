@@ -1,0 +1,84 @@
+import test_tabs { css, open_tab, wait }
+import ./helpers { Listener, caption, chord_shown, chords_heard, drawn_at }
+
+with test_tabs, Speaker = Listener {}
+
+test "the page is silent until Play, and then each chord is heard and shown in turn" {
+  tab = open_tab("/")
+  wait(3s)
+  expect chords_heard() == []
+  tab.type("Tempo", "30")
+  tab.click("Play")
+  wait(1900ms)
+  expect chord_shown(tab) == "C major 7" and caption(tab) == "Rosa leaps over Juno, from B to A"
+  wait(200ms)
+  expect chord_shown(tab) == "A minor 7" and caption(tab) == "Pip leaps over Milo, from G to F"
+  wait(4s)
+  expect chord_shown(tab) == "D minor 7"
+  expect chords_heard() == ["C major 7", "A minor 7", "F major 7", "D minor 7"]
+}
+
+test "a leaper is above their friend at halfway, and their note sounds as they land" {
+  tab = open_tab("/")
+  tab.set_frame_rate(100)
+  expect drawn_at(tab, "Rosa") == "rotate(330.0) translate(0 -186.0)"
+  tab.type("Tempo", "30")
+  tab.click("One leap on")
+  expect Speaker.play.calls[0].args.notes[0].delay == 900ms
+  wait(450ms)
+  expect drawn_at(tab, "Rosa") == "rotate(480.0) translate(0 -232.0)"
+  wait(460ms)
+  expect drawn_at(tab, "Rosa") == "rotate(270.0) translate(0 -186.0)"
+  wait(10s)
+  expect chords_heard() == ["A minor 7"]
+}
+
+test "the journey comes home and goes round again, even in a hidden tab" {
+  tab = open_tab("/")
+  tab.type("Tempo", "60")
+  tab.click("Play")
+  tab.hide()
+  wait(25200ms)
+  expect chords_heard()[23..] == ["E minor 7", "C major 7", "A minor 7"]
+}
+
+test "Pause in mid-air hushes the next chord and puts the leaper back" {
+  tab = open_tab("/")
+  tab.click("Play")
+  wait(1300ms)
+  hushes = Speaker.hush.calls.size
+  tab.click("Pause")
+  wait(5s)
+  expect Speaker.hush.calls.size == hushes + 1 and chords_heard().size == 2
+  expect chord_shown(tab) == "C major 7" and tab.count(css(".ringing")) == 0
+  expect drawn_at(tab, "Rosa") == "rotate(330.0) translate(0 -186.0)"
+}
+
+test "quick presses each make one leap, and going back stops at the start" {
+  tab = open_tab("/")
+  for _ in 0..3 { tab.click("One leap on") }
+  wait(1s)
+  expect chord_shown(tab) == "D minor 7"
+  tab.click("One leap back")
+  expect chord_shown(tab) == "F major 7"
+  tab.click("Back to the start")
+  tab.click("One leap back")
+  expect chord_shown(tab) == "C major 7"
+}
+
+test "the chosen arpeggio and instrument are played, and each note lights its pitch" {
+  tab = open_tab("/")
+  tab.type("Tempo", "30")
+  tab.type("Arpeggio", "Falling")
+  tab.type("Instrument", "Marimba")
+  tab.click("Play")
+  expect Speaker.play.calls[0].args.notes[0].voice == :lead(:marimba)
+  var lit = List<Text>()
+  for _ in 0..4 {
+    wait(125ms)
+    lit.append(tab.texts(css(".ringing")))
+    wait(125ms)
+  }
+
+  expect lit == ["C", "B", "G", "E"]
+}
