@@ -27,3 +27,8 @@ body { background: radial-gradient(90rem 60rem at 28% 40%, #1b2560, var(--night)
 .child-2 { --child: #6fe0b0; --skin: #ecc39a; --hair: #35ab7c; }
 .child-3 { --child: #7cc4ff; --skin: #d9a274; --hair: #7a4632; }
 .child-4 { --child: #d3a4ff; --skin: #9a6644; --hair: #4d3340; }
+
+/* A part of the panel begins with a heading, which may have buttons after it, and then a hint. */
+.heading { display: flex; gap: 0.25rem; align-items: center; min-height: 2rem; }
+.heading h2 { flex: 1; margin: 0; color: var(--cream); font-size: 1.25rem; letter-spacing: 0; }
+.hint { margin: 0 0 0.7rem; color: var(--muted-foreground); font-size: 0.85rem; }

@@ -1,6 +1,7 @@
 import widgets/tooltips
 import ./deck
 import ./globe { Globe }
+import ./panel { Panel }
 import ./player
 import ./speaker { Speaker }
 import ./synth { Synth }
@@ -27,6 +28,7 @@ view Page() {
       <deck.Caption/>
       <div class="controls"><deck.Transport/><deck.SoundSettings/></div>
     </section>
+    <Panel/>
     <tooltips.Tooltips/>
   </main>
 }

@@ -28,3 +28,9 @@ pub fn caption(tab: BrowserTab) -> Text { tab.texts(css(".caption")).join("") }
 pub fn drawn_at(tab: BrowserTab, name: Str) -> Text? {
   tab.attribute(css(".child[data-name={name}]"), "transform")
 }
+
+// Each leap that the panel lists, as in "Rosa over Juno, B → A, A minor 7".
+pub fn leap_lines(tab: BrowserTab) -> List<Text> {
+  (who, note, makes) = (tab.texts(css(".who")), tab.texts(css(".note")), tab.texts(css(".makes")))
+  List.filled_by(who.size, at => "{who[at]}, {note[at]}, {makes[at]}")
+}

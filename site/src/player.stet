@@ -59,6 +59,14 @@ pub fn go_to(stop: Int) {
   if was_playing { play() } else { Speaker.play(score.strum(@places, @style)) }
 }
 
+// Makes one of the trip's leaps, from wherever the children stand before it.
+pub fn show_leap(index: Int) {
+  was_playing = @is_playing
+  pause()
+  @position = index
+  if was_playing { play() } else { hop() }
+}
+
 pub fn step_back() { go_to(max(@position - 1, 0)) }
 
 // Makes one leap, and stops there. A leap that's still in the air lands first.

@@ -1,0 +1,87 @@
+// The repeating order of leaps, with what each one does in the round that's being played.
+import icons { Icon }
+import extra/sortable { Sortable }
+import ./leap_line { LeapLine }
+import ./leaps { Leap, Places }
+import ./names { leap_name }
+import ./plan { Plan, longest_order }
+import ./player
+import ./studio
+
+// A leap may be in the order more than once, so a row is known by its leap and by how many like it
+// come earlier.
+data Row { id: (Leap, Int), leap: Leap, place_in_order: Size, place_in_trip: Size, before: Places }
+
+live order = studio.plan.order
+
+// The round of the latest leap, counting from 0.
+live round = if @order.is_empty() { 0 } else { max(player.position - 1, 0) / @order.size }
+
+live rows = List.filled_by(@order.size, at => {
+  leap = @order[at]
+  place_in_trip = @round * @order.size + at
+  Row {
+    id: (leap, @order[..at].count(earlier => earlier == leap)),
+    leap,
+    place_in_order: at,
+    place_in_trip,
+    before: studio.trip.stops[place_in_trip],
+  }
+})
+
+pub view OrderList() {
+  <section tabindex="-1">
+    <div class="heading">
+      <h2>"The order of leaps"</h2>
+      if not @order.is_empty() {
+        <span class="round muted">
+          "Round {@round + 1} of {studio.trip.leaps.size / @order.size}"
+        </span>
+        <button class="ghost small" on.click={studio.change_to(Plan { ..studio.plan, order: [] })}>
+          "Clear"
+        </button>
+      }
+    </div>
+    if @order.is_empty() {
+      <p class="empty">
+        "No leaps yet. Add one above, and add it again to see the chord come back."
+      </p>
+    } else {
+      <p class="hint">
+        if studio.plan.has_room() {
+          "It repeats until everyone is home. Drag a leap to move it."
+        } else {
+          "The order is full at {longest_order} leaps. Remove one to add another."
+        }
+      </p>
+      <Sortable
+        items={@rows}
+        id={row => row.id}
+        name={row => leap_name(row.leap)}
+        label="The order of leaps"
+        class="order"
+        on.move={studio.change_to(studio.plan.with_leap_moved(value.from.index, value.to.index))}
+      >
+        view row(row) { <OrderRow row={row}/> }
+      </Sortable>
+    }
+  </section>
+}
+
+view OrderRow(row: Row) {
+  <div class="order-row">
+    <LeapLine
+      before={row.before}
+      leap={row.leap}
+      is_current={player.position == row.place_in_trip + 1}
+      on.click={player.show_leap(row.place_in_trip)}
+    />
+    <button
+      class="ghost icon small"
+      aria-label="Remove leap {row.place_in_order + 1}, {leap_name(row.leap)}"
+      on.click={studio.change_to(studio.plan.without_leap(row.place_in_order))}
+    >
+      <Icon name={icons.x}/>
+    </button>
+  </div>
+}

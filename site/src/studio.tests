@@ -1,0 +1,93 @@
+import test_tabs { css, open_tab, wait }
+import ./helpers { Listener, caption, chord_shown, chords_heard, leap_lines }
+import ./speaker { Speaker }
+
+with test_tabs, Speaker = Listener {}
+
+test "the order shows what each leap does, round by round" {
+  tab = open_tab("/")
+  expect tab.is_visible("Round 1 of 6")
+  expect leap_lines(tab) == [
+    "Rosa over Juno, B → A, A minor 7",
+    "Pip over Milo, G → F, F major 7",
+    "Juno over Rosa, E → D, D minor 7",
+    "Milo over Pip, C → B♭, B♭ major 7",
+  ]
+
+  tab.click(css(".makes", text: "B♭ major 7"))
+  wait(1s)
+  expect tab.is_visible("Round 1 of 6") and chord_shown(tab) == "B♭ major 7"
+  tab.click("One leap on")
+  wait(1s)
+  expect tab.is_visible("Round 2 of 6")
+  expect tab.texts(css(".leap-line[aria-current] .note")) == ["A → G"]
+}
+
+test "a leap that's added is made at once, and adding it again restores the chord" {
+  tab = open_tab("/")
+  tab.click("Clear")
+  expect caption(tab) == "Nobody has a leap to make yet." and tab.is_disabled("One leap on")
+  tab.click("Add Milo over Juno")
+  wait(1s)
+  expect chord_shown(tab) == "E G A♭ B"
+  tab.click("Add Milo over Juno")
+  wait(1s)
+  expect chord_shown(tab) == "C major 7" and tab.is_visible("Round 1 of 1")
+}
+
+test "with no leaps, Play sounds the chord once" {
+  tab = open_tab("/")
+  tab.click("Clear")
+  tab.click("Play")
+  wait(10s)
+  expect chords_heard() == ["C major 7", "C major 7"] and tab.is_visible("Play")
+}
+
+test "a leap that goes nowhere says why" {
+  tab = open_tab("/")
+  tab.type("Rosa starts on", "E")
+  expect caption(tab) == "Rosa leaps over Juno, on the spot"
+  tab.type("Rosa starts on", "B♭")
+  expect caption(tab) == "Rosa leaps over Juno, right round the globe and back to B♭"
+}
+
+test "the order takes twelve leaps, and then says that it's full" {
+  tab = open_tab("/")
+  for _ in 0..8 { tab.click("Add Pip over Rosa") }
+  expect tab.is_disabled("Add Milo over Juno") and tab.has_text(css(".panel"), "The order is full")
+  tab.click("Remove leap 2, Pip over Milo")
+  expect tab.is_enabled("Add Milo over Juno")
+  expect tab.texts(css(".who"))[..2] == ["Rosa over Juno", "Juno over Rosa"]
+}
+
+test "there are three to five children, and Undo brings one back with their leaps" {
+  tab = open_tab("/")
+  expect tab.is_disabled("Undo")
+  tab.click("One fewer")
+  expect tab.is_disabled("One fewer") and chord_shown(tab) == "C major"
+  expect tab.texts(css(".who")) == ["Pip over Milo", "Milo over Pip"]
+  tab.click("Undo")
+  expect tab.count(css(".who")) == 4
+  tab.click("Redo")
+  tab.click("One more")
+  tab.click("One more")
+  expect tab.is_disabled("One more") and chord_shown(tab) == "C 6/9"
+}
+
+test "a child who leaves in mid-air doesn't stop the music, which starts over" {
+  tab = open_tab("/")
+  tab.type("Tempo", "30")
+  tab.click("Play")
+  wait(41500ms)
+  tab.click("One fewer")
+  expect chord_shown(tab) == "C major" and tab.count(css(".child")) == 3
+  wait(2100ms)
+  expect chord_shown(tab) == "F major 7, no 3" and tab.is_visible("Pause")
+}
+
+test "a leap is dragged to another place in the order" {
+  tab = open_tab("/")
+  tab.drag(css(".who", text: "Rosa over Juno"), css(".who", text: "Juno over Rosa"))
+  expect tab.texts(css(".who"))
+    == ["Pip over Milo", "Juno over Rosa", "Rosa over Juno", "Milo over Pip"]
+}
