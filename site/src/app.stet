@@ -3,6 +3,7 @@ import ./deck
 import ./globe { Globe }
 import ./panel { Panel }
 import ./player
+import ./ribbon { Ribbon }
 import ./speaker { Speaker }
 import ./synth { Synth }
 
@@ -26,6 +27,7 @@ view Page() {
         />
       </div>
       <deck.Caption/>
+      <Ribbon/>
       <div class="controls"><deck.Transport/><deck.SoundSettings/></div>
     </section>
     <Panel/>

@@ -1,0 +1,41 @@
+.ribbon p {
+  display: flex;
+  justify-content: space-between;
+  max-width: none;
+  margin: 0 0 0.2rem;
+  color: var(--muted-foreground);
+  font-size: 0.8rem;
+  font-variant-numeric: tabular-nums;
+}
+
+.loom {
+  position: relative;
+  height: 4.75rem;
+  border: 1px solid var(--border);
+  border-radius: 8px;
+  background: rgb(8 11 36 / 0.6);
+}
+
+.loom:has(:focus-visible) { outline: 2px solid var(--ring); }
+svg { display: block; width: 100%; height: 100%; }
+
+path { fill: none; stroke: var(--child); vector-effect: non-scaling-stroke; }
+.leaps { stroke-opacity: 0.4; }
+.stays { stroke-linecap: round; stroke-width: 4; }
+.long .leaps { stroke-opacity: 0.14; }
+.long .stays { stroke-width: 2; }
+
+.playhead {
+  position: absolute;
+  inset-block: -3px;
+  width: 3px;
+  border-radius: 2px;
+  background: var(--cream);
+  box-shadow: 0 0 10px 2px rgb(255 217 138 / 0.6);
+  translate: -50%;
+}
+
+/* The slider is unseen, and its thumb has no width, so its stops line up with the drawing's. */
+input { position: absolute; inset: 0; width: 100%; height: 100%; margin: 0; opacity: 0; cursor: ew-resize; appearance: none; }
+input::-webkit-slider-thumb { width: 1px; height: 4.75rem; appearance: none; }
+input::-moz-range-thumb { width: 1px; height: 4.75rem; border: 0; }

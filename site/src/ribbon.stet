@@ -1,0 +1,88 @@
+// The whole trip at a glance, with a thread for each child. Time runs to the right, one unit to a
+// leap, and pitch runs upward from C. It's also a slider for moving through the trip.
+import ./chords { Chord }
+import ./leaps { Child, Pitch, pitch_count }
+import ./names
+import ./player
+import ./studio
+import ./trips { Trip }
+
+// A child keeps one pitch from the first of these stops to the last.
+data Stay { pitch: Pitch, first: Int, last: Int }
+
+fn stays(trip: Trip, child: Child) -> List<Stay> {
+  var found = List<Stay>()
+  for stop, places in trip.stops {
+    if edit found.last() is some(stay) and stay.pitch == places[child] {
+      stay.last = stop
+    } else {
+      found.push(Stay { pitch: places[child], first: stop, last: stop })
+    }
+  }
+
+  found
+}
+
+// Draws each stay as a level line. The command before each moves there, or draws a line there.
+fn thread(held: [Stay], joined_by: Str) -> Text {
+  held
+    .map(stay => "{F64(stay.first) - 0.3} {-stay.pitch} H{F64(stay.last) + 0.3}")
+    .join(" {joined_by}")
+}
+
+live leap_count = studio.trip.leaps.size
+live chord_count = Set.of(studio.trip.stops.map(places => Chord.of(places))).size
+
+pub view Ribbon() {
+  live width = max(@leap_count, 1)
+  live progress = player.flight?.progress
+  live playhead = if @progress is some(flown) {
+    F64(player.next_index else 0) + flown
+  } else {
+    F64(player.position)
+  }
+
+  <div class="ribbon" class.long={@leap_count > 120}>
+    <p>
+      <span>
+        if player.position == 0 {
+          "At the start"
+        } else {
+          "Leap {player.position} of {@leap_count}"
+        }
+      </span>
+      <span>
+        "{@leap_count.with_noun("leap", "leaps")} through {@chord_count.with_noun("chord", "different chords")}"
+      </span>
+    </p>
+    <div class="loom">
+      <svg
+        viewBox="0 {-pitch_count} {@width} {pitch_count + 1}"
+        preserveAspectRatio="none"
+        aria-hidden="true"
+      >
+        for child in 0..studio.plan.start.size { <Thread child={child}/> }
+      </svg>
+      <div class="playhead" style.left="{(100.0 * @playhead / F64(@width)).round_to(2)}%"></div>
+      <input
+        type="range"
+        aria-label="Place in the trip"
+        aria-valuetext="Leap {player.position}, {names.chord_name(player.places)}"
+        min="0"
+        max={@leap_count}
+        value={player.position}
+        on.input={player.go_to(value)}
+      />
+    </div>
+  </div>
+}
+
+// Each thread is nudged a little, so that children on one pitch don't hide each other.
+view Thread(child: Child) {
+  live held = stays(studio.trip, child)
+
+  <g class="child-{child}" transform="translate(0 {0.3 - 0.15 * F64(child)})">
+    <path class="leaps" d="M{thread(@held, "L")}"/>
+    <path class="stays" d="M{thread(@held, "M")}"/>
+  </g>
+}
