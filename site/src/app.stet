@@ -1,8 +1,8 @@
 import widgets/tooltips
 import ./deck
 import ./globe { Globe }
+import ./grip
 import ./panel { Panel }
-import ./player
 import ./ribbon { Ribbon }
 import ./speaker { Speaker }
 import ./synth { Synth }
@@ -10,7 +10,7 @@ import ./synth { Synth }
 with Speaker = Synth {}
 
 view Page() {
-  <main>
+  <main on.keydown.escape={grip.let_go()}>
     <header>
       <h1>"Leapfrog " <em>"Around the Octave"</em></h1>
       <p>
@@ -19,12 +19,7 @@ view Page() {
     </header>
     <section class="stage" aria-label="The globe">
       <div class="sky">
-        <Globe
-          places={player.places}
-          coming={player.coming}
-          flight={player.flight}
-          ringing={player.ringing}
-        />
+        <Globe/>
       </div>
       <deck.Caption/>
       <Ribbon/>

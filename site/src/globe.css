@@ -41,3 +41,11 @@ text { text-anchor: middle; }
   stroke-linecap: round;
   stroke-width: 3;
 }
+
+.child { cursor: grab; touch-action: none; }
+.holding, .holding .child { cursor: grabbing; }
+.handle { fill: transparent; transition: fill 0.15s; }
+
+@media (hover: hover) {
+  .child:hover .handle { fill: rgb(255 255 255 / 0.1); }
+}

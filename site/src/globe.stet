@@ -1,27 +1,52 @@
 // The globe, with the children on its equator and their chord drawn across it.
 import ./chords { Chord }
 import ./figure { Figure }
+import ./grip
 import ./leaps { Child, Leap, Pitch, Places, pitch_count }
 import ./names
 import ./planet { Planet }
-import ./stage { Flight, Pose, angle_of, globe_radius, point_at }
+import ./player
+import ./stage { Point, Pose, angle_of, globe_radius, point_at }
 
+const width = 600.0
 const label_radius = 169.0
 const chord_radius = 146.0
 
-pub view Globe(places: Places, coming: Leap?, flight: Flight?, ringing: Pitch?) {
-  live poses = List.filled_by(places.size, child => stage.pose(places, child, flight))
+// While a child is being dragged, the globe shows the start that letting go would give.
+live places = grip.draft?.start else player.places
+live poses = List.filled_by(@places.size, child => stage.pose(@places, child, player.flight))
 
-  <svg class="globe" viewBox="-300 -300 600 600" role="img" aria-label={description(places)}>
+pub view Globe() {
+  <svg
+    class="globe"
+    class.holding={grip.is_holding}
+    viewBox="{-width / 2.0} {-width / 2.0} {width} {width}"
+    role="img"
+    aria-label={description(@places)}
+    on.pointermove={follow_pointer(event)}
+    on.pointerup={grip.release(event.id)}
+    on.pointercancel={grip.let_go()}
+    on.touchmove={if grip.is_holding { event.prevent_default() }}
+  >
     <Planet/>
-    if coming is some(leap) { <Aim places={places} leap={leap}/> }
+    if grip.draft is none and player.coming is some(leap) { <Aim places={@places} leap={leap}/> }
     <polygon class="chord" points={stage.polygon(@poses.map(pose => pose.angle), chord_radius)}/>
     for pitch in 0..pitch_count {
-      <PitchMark pitch={pitch} is_taken={places.has(pitch)} is_ringing={ringing == pitch}/>
+      <PitchMark pitch={pitch} is_taken={@places.has(pitch)} is_ringing={player.ringing == pitch}/>
     }
-    <ChordName places={places}/>
+    <ChordName places={@places}/>
     for child, pose in @poses key child { <Standing child={child} pose={pose}/> }
   </svg>
+}
+
+fn follow_pointer(event: PointerEvent) {
+  if not grip.is_holding { return }
+  point = Point {
+    x: (event.x / event.width - 0.5) * width,
+    y: (event.y / event.height - 0.5) * width,
+  }
+
+  if stage.pitch_toward(point) is some(pitch) { grip.move_to(pitch, event.id) }
 }
 
 fn description(places: Places) -> Text {
@@ -79,7 +104,11 @@ view Standing(child: Child, pose: Pose) {
     class="child"
     data-name={names.child_name(child)}
     transform="rotate({(pose.angle + pose.aside).to_fixed(1)}) translate(0 {(-globe_radius - pose.height).to_fixed(1)})"
+    on.pointerdown={if event.button == 0 { grip.press(child, event.id) }}
+    // With this, the moves keep coming when the pointer leaves the globe.
+    on.pointermove={}
   >
+    <rect class="handle" x="-22" y="-68" width="44" height="100" rx="22"/>
     <Figure child={child} stretch={pose.stretch} crouch={pose.crouch}/>
   </g>
 }

@@ -1,8 +1,8 @@
 // Takes the children along the studio's trip, and keeps the sound in time with them.
 import ./arpeggio
-import ./leaps { Leap, Pitch }
+import ./leaps { Leap, Pitch, Places }
 import ./score { Style }
-import ./speaker { Speaker }
+import ./speaker { Note, Speaker }
 import ./stage { Flight }
 import ./studio
 
@@ -56,7 +56,13 @@ pub fn go_to(stop: Int) {
   was_playing = @is_playing
   pause()
   @position = stop
-  if was_playing { play() } else { Speaker.play(score.strum(@places, @style)) }
+  if was_playing { play() } else { strum(@places) }
+}
+
+pub fn strum(places: Places) { Speaker.play(score.strum(places, @style)) }
+
+pub fn pluck(pitch: Pitch) {
+  Speaker.play([Note { key: arpeggio.key_from(60, pitch), voice: :lead(@style.instrument) }])
 }
 
 // Makes one of the trip's leaps, from wherever the children stand before it.

@@ -25,9 +25,7 @@ pub view Roster() {
         <Icon name={icons.plus}/>"One more"
       </button>
     </div>
-    <p class="hint">
-      "Choose where each one starts. Press a friend's name to add that leap to the order."
-    </p>
+    <p class="hint">"Pick each start, or drag them on the globe. Press a name to add a leap."</p>
     <ul class="roster">
       for child, pitch in studio.plan.start key child {
         <ChildRow child={child} start={pitch} count={@count}/>

@@ -19,6 +19,13 @@ pub fn point_at(angle: F64, radius: F64) -> Point {
 
 pub fn angle_of(pitch: Pitch) -> F64 { F64(pitch) * degrees_per_pitch }
 
+// The pitch in a point's direction. It's none near the pole, where every pitch is as close as any.
+pub fn pitch_toward(point: Point) -> Pitch? {
+  if point.x.hypot(point.y) < 40.0 { return none }
+  angle = point.x.atan2(-point.y) * 180.0 / pi
+  leaps.wrap((angle / degrees_per_pitch).round().to_int_clamped(-6, 6))
+}
+
 pub fn outline(points: [Point]) -> Text { points.map(point => point.text()).join(", ") }
 
 // The corners of a chord's polygon, in order round the circle.

@@ -27,3 +27,11 @@ test "every flight is over the friend at halfway, and comes down where the rule 
 test "children who share a pitch stand either side of it" {
   expect [0, 1, 2].map(child => pose([3, 7, 3], child, none).aside) == [-4.0, 0.0, 4.0]
 }
+
+test "a point counts as the nearest pitch, unless it's at the pole" (pitch: Pitch) {
+  for miss in [-14.0, 0.0, 14.0] {
+    expect pitch_toward(point_at(angle_of(pitch) + miss, 200.0)) == pitch
+  }
+
+  expect pitch_toward(point_at(angle_of(pitch), 20.0)) is none
+}

@@ -1,0 +1,60 @@
+// Dragging a child round the globe to a new start. The plan changes only when they're put down, so
+// a drag is one step to undo, and one that's interrupted changes nothing.
+import ./leaps { Child, Pitch }
+import ./plan { Plan }
+import ./player
+import ./studio
+
+// A press on a child becomes a drag, with a draft of the plan, once it reaches another pitch.
+data Hold {
+  child: Child,
+  pitch: Pitch,
+  pointer: Int,
+  draft: Plan? = none,
+  was_playing: Bool = false,
+}
+
+var hold: Hold? = none
+
+pub live is_holding = @hold is not none
+pub live draft = @hold?.draft
+
+pub fn press(child: Child, pointer: Int) {
+  if @hold is none { @hold = Hold { child, pitch: player.places[child], pointer } }
+}
+
+pub fn move_to(pitch: Pitch, pointer: Int) {
+  held = copy @hold else return
+  if pointer != held.pointer or pitch == held.pitch { return }
+
+  moved = (held.draft else studio.plan).with_start(held.child, pitch)
+  @hold = Hold { ..held, pitch, draft: moved, was_playing: held.was_playing or player.is_playing }
+  player.pause()
+  player.strum(moved.start)
+}
+
+pub fn release(pointer: Int) {
+  held = copy @hold else return
+  if pointer != held.pointer { return }
+
+  if held.draft is some(moved) {
+    if moved == studio.plan { player.go_to(0) } else { studio.change_to(moved) }
+  } else {
+    player.pluck(held.pitch)
+  }
+
+  let_go()
+}
+
+pub fn let_go() {
+  held = @hold.take() else return
+  if held.was_playing and not player.is_playing { player.toggle() }
+}
+
+// A button that's released in another window is never reported.
+task let_go_on_leaving {
+  loop {
+    await Window.wait_for(["blur"])
+    let_go()
+  }
+}

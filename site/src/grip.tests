@@ -1,0 +1,71 @@
+import test_tabs { BrowserTab, css, open_tab, wait }
+import ./helpers { Listener, chord_shown, chords_heard }
+import ./speaker { Speaker }
+import ./stage
+
+with test_tabs, Speaker = Listener {}
+
+fn point_at_pitch(tab: BrowserTab, pitch: Pitch) {
+  point = stage.point_at(stage.angle_of(pitch), 215.0)
+  tab.point_at(css(".globe"), point.x, point.y)
+}
+
+fn carry(tab: BrowserTab, from: Pitch, to: Pitch) {
+  point_at_pitch(tab, from)
+  tab.pointer_down()
+  point_at_pitch(tab, to)
+}
+
+test "a child is dragged to a new start, which is one step to undo" {
+  tab = open_tab("/")
+  carry(tab, 11, 10)
+  expect chord_shown(tab) == "C dominant 7" and chords_heard().last() == "C dominant 7"
+  point_at_pitch(tab, 9)
+  tab.pointer_up()
+  expect chord_shown(tab) == "A minor 7" and tab.value("Rosa starts on") == "9"
+  tab.click("Undo")
+  expect chord_shown(tab) == "C major 7" and tab.is_disabled("Undo")
+}
+
+test "Escape puts a dragged child back, and the music goes on" {
+  tab = open_tab("/")
+  tab.click("Play")
+  carry(tab, 4, 3)
+  wait(5s)
+  expect chord_shown(tab) == "C minor-major 7" and tab.is_visible("Play")
+  tab.press("escape")
+  tab.pointer_up()
+  expect chord_shown(tab) == "C major 7" and tab.is_visible("Pause") and tab.is_disabled("Undo")
+}
+
+test "a drag in mid-journey changes only that child's start" {
+  tab = open_tab("/")
+  tab.type("Place in the trip", "2")
+  carry(tab, 5, 6)
+  tab.pointer_up()
+  expect ["Milo", "Juno", "Pip", "Rosa"].map(name => tab.value("{name} starts on"))
+    == ["0", "4", "6", "11"]
+  expect tab.is_visible("At the start")
+}
+
+test "a click on a child only sounds their note" {
+  tab = open_tab("/")
+  tab.type("Place in the trip", "2")
+  point_at_pitch(tab, 5)
+  tab.pointer_down()
+  tab.pointer_up()
+  expect chords_heard().last() == "F unison" and tab.is_visible("Leap 2 of 24")
+}
+
+test "a finger drags a child, and a canceled touch changes nothing" {
+  tab = open_tab("/")
+  tab.finger_down(css(".globe"), 0.0, -215.0)
+  tab.finger_move(css(".globe"), 186.0, -107.0)
+  expect chord_shown(tab) == "E minor 7"
+  tab.cancel_touch()
+  expect chord_shown(tab) == "C major 7"
+  tab.finger_down(css(".globe"), 0.0, -215.0)
+  tab.finger_move(css(".globe"), 186.0, -107.0)
+  tab.finger_up()
+  expect tab.value("Milo starts on") == "2"
+}
