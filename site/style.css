@@ -7,6 +7,11 @@
   color-scheme: dark;
   --night: #0c1030;
   --cream: #f3e7c9;
+  --radius: 10px;
+  --font-heading: "Iowan Old Style", "Palatino Linotype", Palatino, Georgia, "Liberation Serif", serif;
+}
+
+body {
   --background: var(--night);
   --card: #141a42;
   --popover: #1a2150;
@@ -16,11 +21,8 @@
   --border: #2b3468;
   --input: #7580b8;
   --muted-foreground: #aab4dc;
-  --radius: 10px;
-  --font-heading: "Iowan Old Style", "Palatino Linotype", Palatino, Georgia, "Liberation Serif", serif;
+  background: radial-gradient(90rem 60rem at 28% 40%, #1b2560, var(--night) 62%) var(--night);
 }
-
-body { background: radial-gradient(90rem 60rem at 28% 40%, #1b2560, var(--night) 62%) var(--night); }
 
 .child-0 { --child: #ff8a7a; --skin: #f6cfae; --hair: #c8622d; }
 .child-1 { --child: #ffcd5e; --skin: #b0754c; --hair: #553528; }
@@ -30,5 +32,5 @@ body { background: radial-gradient(90rem 60rem at 28% 40%, #1b2560, var(--night)
 
 /* A part of the panel begins with a heading, which may have buttons after it, and then a hint. */
 .heading { display: flex; gap: 0.25rem; align-items: center; min-height: 2rem; }
-.heading h2 { flex: 1; margin: 0; color: var(--cream); font-size: 1.25rem; letter-spacing: 0; }
+.heading h2 { flex: 1; margin: 0; color: var(--cream); font: 700 1.3rem var(--font-heading); letter-spacing: 0; }
 .hint { margin: 0 0 0.7rem; color: var(--muted-foreground); font-size: 0.85rem; }

@@ -6,6 +6,7 @@ import ./names { child_name, pitch_name }
 import ./player
 import ./score { Style }
 import ./speaker { Instrument }
+import ./studio
 
 pub view Caption() {
   <p class="caption">
@@ -14,6 +15,8 @@ pub view Caption() {
       " leaps over "
       <b class="child-{leap.over}">{child_name(leap.over)}</b>
       {landing_words(player.places, leap)}
+    } else if studio.route is not none {
+      "The children are on {names.chord_name(player.places)}."
     } else {
       "Nobody has a leap to make yet."
     }

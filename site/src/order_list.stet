@@ -12,30 +12,34 @@ import ./studio
 // come earlier.
 data Row { id: (Leap, Int), leap: Leap, place_in_order: Size, place_in_trip: Size, before: Places }
 
-live order = studio.plan.order
-
-// The round of the latest leap, counting from 0.
-live round = if @order.is_empty() { 0 } else { max(player.position - 1, 0) / @order.size }
-
-live rows = List.filled_by(@order.size, at => {
-  leap = @order[at]
-  place_in_trip = @round * @order.size + at
-  Row {
-    id: (leap, @order[..at].count(earlier => earlier == leap)),
-    leap,
-    place_in_order: at,
-    place_in_trip,
-    before: studio.trip.stops[place_in_trip],
-  }
-})
+fn rows_of_round(round: Size) -> List<Row> {
+  order = studio.plan.order
+  List.filled_by(order.size, at => {
+    leap = order[at]
+    place_in_trip = round * order.size + at
+    Row {
+      id: (leap, order[..at].count(earlier => earlier == leap)),
+      leap,
+      place_in_order: at,
+      place_in_trip,
+      before: studio.journey.stops[place_in_trip],
+    }
+  })
+}
 
 pub view OrderList() {
+  live order = studio.plan.order
+
+  // The round of the latest leap, counting from 0.
+  live round = if @order.is_empty() { 0 } else { max(player.position - 1, 0) / @order.size }
+  live rows = rows_of_round(@round)
+
   <section tabindex="-1">
     <div class="heading">
       <h2>"The order of leaps"</h2>
       if not @order.is_empty() {
         <span class="round muted">
-          "Round {@round + 1} of {studio.trip.leaps.size / @order.size}"
+          "Round {@round + 1} of {studio.journey.leaps.size / @order.size}"
         </span>
         <button class="ghost small" on.click={studio.change_to(Plan { ..studio.plan, order: [] })}>
           "Clear"

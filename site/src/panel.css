@@ -14,9 +14,13 @@
   flex-wrap: wrap;
   align-items: center;
   justify-content: space-between;
-  padding: 0.4rem 0.75rem 0.4rem 1.25rem;
+  padding: 0 0.75rem 0 1.25rem;
   border-bottom: 1px solid var(--border);
 }
 
 .tools { display: flex; gap: 0.1rem; }
-.sheet { display: grid; gap: 1.5rem; align-content: start; padding: 1.1rem 1.25rem; overflow-y: auto; }
+.bar :global([role="tablist"]) { margin: 0; border: 0; box-shadow: none; }
+.bar :global([role="tab"]) { min-height: 3rem; font-size: 1rem; }
+
+.sheet { display: flex; flex: 1; flex-direction: column; min-height: 0; margin: 0; padding: 0; }
+.journey { display: grid; gap: 1.5rem; padding: 1rem 1.25rem; overflow-y: auto; }

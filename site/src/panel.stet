@@ -1,13 +1,44 @@
 // The panel beside the globe.
 import icons { Icon }
+import widgets/tabs
+import ./atlas_page { AtlasPage }
 import ./order_list { OrderList }
 import ./roster { Roster }
 import ./studio
 
+table Page | label: Str {
+  journey  | "Journey"
+  atlas    | "Atlas"
+}
+
 pub view Panel() {
-  <section class="panel" aria-label="Plan the journey">
-    <div class="bar"><Tools/></div>
-    <div class="sheet"><Roster/><OrderList/></div>
+  var page = Page.journey
+
+  // The globe plays what the panel is about, so a route ends when the atlas is closed.
+  fn turn_to(chosen: Page) {
+    if chosen == :journey { studio.leave_route() }
+    @page = chosen
+  }
+
+  <section class="panel" aria-label="Plan a trip">
+    <div class="bar">
+      <tabs.Tabs
+        id="panel"
+        aria-label="Pages"
+        items={Page.all}
+        selected={@page}
+        on.select={turn_to(value)}
+      >
+        view label(tab) { {tab.label} }
+      </tabs.Tabs>
+      <Tools/>
+    </div>
+    <tabs.Panel id="panel" class="sheet">
+      match @page {
+        :journey => <div class="journey"><Roster/><OrderList/></div>
+        :atlas => <AtlasPage on.adopt={turn_to(:journey)}/>
+      }
+    </tabs.Panel>
   </section>
 }
 

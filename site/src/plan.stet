@@ -17,7 +17,7 @@ pub fn Plan.with_start(self, child: Child, pitch: Pitch) -> Plan {
   Plan { ..self, start }
 }
 
-pub fn Plan.with_leap(self, leap: Leap) -> Plan {
+pub fn Plan.with_leap(take self, leap: Leap) -> Plan {
   require @has_room() and leap.fits(@start.size)
 
   Plan { ..self, order: @order + [leap] }

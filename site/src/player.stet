@@ -17,11 +17,15 @@ var flight_progress: F64? = none
 pub live is_playing = play.running
 pub live places = studio.trip.stops[@position]
 
-// Which of the trip's leaps is next. A journey ends where it began, and goes round again.
-pub live next_index: Int? = if studio.trip.leaps.is_empty() {
-  none
+live is_at_end = @position == studio.trip.leaps.size
+
+// Which of the trip's leaps is next. A route stops at its end, but a journey goes round again.
+pub live next_index: Int? = if not @is_at_end {
+  @position
+} else if studio.route is none and @position > 0 {
+  0
 } else {
-  @position % studio.trip.leaps.size
+  none
 }
 
 pub live coming: Leap? = @next_index.map(index => studio.trip.leaps[index])
@@ -36,9 +40,17 @@ fn flight_of(leap: Leap?, progress: F64?) -> Flight? {
 pub fn set_style(style: Style) { @style = style }
 
 pub fn toggle() {
-  was_playing = @is_playing
+  if @is_playing {
+    pause()
+  } else {
+    play_from(if @is_at_end { 0 } else { @position })
+  }
+}
+
+pub fn play_from(stop: Int) {
   pause()
-  if not was_playing { play() }
+  @position = stop
+  play()
 }
 
 // A child who's in the air goes back to where they took off.
@@ -53,10 +65,10 @@ pub fn pause() {
 
 // Goes straight to a stop. The music carries on from there, or else its chord is strummed.
 pub fn go_to(stop: Int) {
-  was_playing = @is_playing
+  if @is_playing { return play_from(stop) }
   pause()
   @position = stop
-  if was_playing { play() } else { strum(@places) }
+  strum(@places)
 }
 
 pub fn strum(places: Places) { Speaker.play(score.strum(places, @style)) }
@@ -67,10 +79,10 @@ pub fn pluck(pitch: Pitch) {
 
 // Makes one of the trip's leaps, from wherever the children stand before it.
 pub fn show_leap(index: Int) {
-  was_playing = @is_playing
+  if @is_playing { return play_from(index) }
   pause()
   @position = index
-  if was_playing { play() } else { hop() }
+  hop()
 }
 
 pub fn step_back() { go_to(max(@position - 1, 0)) }

@@ -1,5 +1,7 @@
 // The plan that's being worked on, and the trip that it leads to.
 import extra/undo
+import ./atlas { Atlas }
+import ./chords { Chord }
 import ./leaps { Leap }
 import ./plan { Plan }
 import ./player
@@ -15,29 +17,57 @@ pub var plan = Plan {
   ],
 }
 
+// The chord that has been chosen in the atlas.
+var destination: Chord? = none
 var history = undo.History<Plan>.new(max_steps: 200)
 
 pub live can_undo = @history.can_undo()
 pub live can_redo = @history.can_redo()
-pub live trip = Trip.round_and_round(@plan)
 
-// A changed plan is a new journey, so the children go back to its start.
+live start = @plan.start
+pub live atlas = Atlas(@start)
+pub live journey = Trip.round_and_round(@plan)
+pub live route: Trip? = if @destination is some(chord) { @atlas.trip_to(chord) } else { none }
+
+// This is what the globe plays. Whatever changes it has to tell the player where to be in it.
+pub live trip = @route else @journey
+
 pub fn change_to(changed: Plan) {
   if changed == @plan { return }
-  @history.change(edit @plan, it => it = copy changed)
-  player.go_to(0)
+  @history.record(@plan)
+  @plan = changed
+  start_over()
 }
 
 // The new leap is made at once, so that the player can see and hear what it does.
 pub fn add_leap(leap: Leap) {
-  @history.change(edit @plan, it => it = it.with_leap(leap))
+  @history.record(@plan)
+  @plan = @plan.with_leap(leap)
+  @destination = none
   player.show_leap(@plan.order.size - 1)
 }
 
 pub fn undo_change() {
-  if @history.undo(edit @plan) { player.go_to(0) }
+  if @history.undo(edit @plan) { start_over() }
 }
 
 pub fn redo_change() {
-  if @history.redo(edit @plan) { player.go_to(0) }
+  if @history.redo(edit @plan) { start_over() }
+}
+
+// A changed plan is a new journey, so the children go back to its start.
+fn start_over() {
+  @destination = none
+  player.go_to(0)
+}
+
+pub fn travel_to(chord: Chord) {
+  @destination = chord
+  player.play_from(0)
+}
+
+pub fn leave_route() {
+  if @destination is none { return }
+  player.pause()
+  start_over()
 }

@@ -1,0 +1,81 @@
+// The map of reachable chords. It has a button for each, tinted by how many leaps away it is.
+import fields
+import extra/data_table
+import ./chart { Island }
+import ./chords { Chord }
+import ./leaps { Pitch, pitch_count }
+import ./names
+import ./player
+import ./stage
+import ./studio
+
+// One row of the table, which points to its latitude in the chart.
+data Line { kind: Text, at: Size }
+Line is fields.Fields
+
+live latitudes = chart.chart(studio.atlas)
+live first_nameless = @latitudes.find_where(latitude => latitude.shape.title is none)
+live on_journey = Set.of(studio.journey.stops.map(places => Chord.of(places)))
+live sounding = Chord.of(player.places)
+live chosen = studio.route.map(route => Chord.of(route.end()))
+
+pub view AtlasMap() {
+  live lines =
+    List.filled_by(@latitudes.size, at => Line { kind: chart.label(@latitudes[at].shape), at })
+  live columns = [data_table.column("kind", "Kind of chord", sortable: false)]
+    + List.filled_by(pitch_count, root => {
+      data_table.column("{root}", names.pitch_name(root), sortable: false, has_data: false)
+    })
+
+  live table = data_table.table(@lines, line => line.kind, @columns, is_paged: false)
+
+  <div class="map">
+    <data_table.Table table={@table} label="Reachable chords" cards={false} class="sea">
+      view body() {
+        for line in @lines key line.kind {
+          if line.at == @first_nameless {
+            <tr class="divider">
+              <td colspan="13">"Chords with no common name, by semitones above their root"</td>
+            </tr>
+          }
+          <LineRow line={line}/>
+        }
+      }
+    </data_table.Table>
+  </div>
+}
+
+view LineRow(line: Line) {
+  live latitude = @latitudes[line.at]
+
+  <tr>
+    <th scope="row">
+      <svg viewBox="-12 -12 24 24" aria-hidden="true">
+        <circle r="10.5"/>
+        <polygon points={stage.polygon(@latitude.shape.intervals.map(stage.angle_of), 10.5)}/>
+      </svg>
+      {line.kind}
+    </th>
+    for root, place in @latitude.islands key root {
+      <td>
+        if place is some(island) { <IslandButton island={island}/> }
+      </td>
+    }
+  </tr>
+}
+
+view IslandButton(island: Island) {
+  live words = "{island.name}: {island.leap_count.with_noun("leap", "leaps")}"
+
+  <button
+    class="plain island away-{min(island.leap_count, 6)}"
+    class.visited={@on_journey.has(island.chord)}
+    class.sounding={@sounding == island.chord}
+    aria-label={@words}
+    aria-pressed={@chosen == island.chord}
+    data-tip={@words}
+    on.click={studio.travel_to(island.chord)}
+  >
+    "{island.leap_count}"
+  </button>
+}

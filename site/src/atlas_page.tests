@@ -1,0 +1,105 @@
+import test_tabs { BrowserTab, css, open_tab, wait }
+import ./helpers { Listener, caption, chord_shown, chords_heard, leap_lines }
+import ./speaker { Speaker }
+
+with test_tabs, Speaker = Listener {}
+
+// Three children on C, E and G.
+fn open_c_major_atlas() -> BrowserTab {
+  tab = open_tab("/")
+  tab.click("One fewer")
+  tab.click("Atlas")
+  tab
+}
+
+test "the map has a button for each reachable chord, under its root" {
+  tab = open_c_major_atlas()
+  expect tab.is_visible("108 chords from C major") and tab.count(css(".island")) == 108
+  expect tab.texts(css("tbody th"))[..2] == ["major", "minor"]
+  expect tab.texts(css("tbody tr:first-child td"))
+    == ["0", "", "4", "", "3", "", "4", "", "3", "", "4", ""]
+  expect tab.count(css(".island[aria-label^='C minor:']")) == 0
+  expect tab.count(css(".island[aria-label^='A minor:']")) == 1
+}
+
+test "a chosen chord's route is listed and played, and stops on that chord" {
+  tab = open_c_major_atlas()
+  tab.click("E minor 7, no 5: 1 leap")
+  expect tab.is_visible("1 leap to E minor 7, no 5")
+  expect leap_lines(tab) == ["Milo over Pip, C → D, E minor 7, no 5"]
+  wait(20s)
+  expect chords_heard()[1..] == ["C major", "E minor 7, no 5"]
+  expect caption(tab) == "The children are on E minor 7, no 5."
+  expect tab.name_of(css(".sounding")) == "E minor 7, no 5: 1 leap"
+  expect tab.is_disabled("One leap on")
+  tab.click("Play")
+  expect chord_shown(tab) == "C major"
+}
+
+test "every chord in a row is arrived at, in the number of leaps that its button gives" {
+  tab = open_tab("/")
+  tab.set_frame_rate(2)
+  tab.click("Atlas")
+  for root in 0..12 {
+    button = css("tbody tr:nth-child(2) td:nth-of-type({root + 1}) button")
+    tab.click(button)
+    wait(12s)
+    expect chord_shown(tab) == "{names.pitch_name(root)} minor"
+    expect tab.texts(button) == ["{leap_lines(tab).size}"]
+  }
+}
+
+test "choosing another chord in mid-route starts again from the start" {
+  tab = open_c_major_atlas()
+  tab.click("D major: 4 leaps")
+  wait(4500ms)
+  tab.click("C major: 0 leaps")
+  wait(10s)
+  expect tab.is_visible("C major is the start") and chord_shown(tab) == "C major"
+}
+
+test "the chords of the journey are dotted" {
+  tab = open_tab("/")
+  tab.click("Clear")
+  tab.click("Add Rosa over Juno")
+  tab.click("Atlas")
+  expect tab.count(css(".visited")) == 2
+  expect tab.count(css(".visited[aria-label='A minor 7: 1 leap']")) == 1
+}
+
+test "a new start drops the route and redraws the map" {
+  tab = open_c_major_atlas()
+  tab.click("D major: 4 leaps")
+  wait(6s)
+  tab.click("Undo")
+  expect tab.is_visible("414 chords from C major 7") and leap_lines(tab) == []
+  expect tab.is_visible("24 leaps through 24 different chords")
+}
+
+test "leaving the atlas goes back to the journey, however far along a route was" {
+  tab = open_tab("/")
+  tab.click("Clear")
+  tab.click("Add Rosa over Juno")
+  tab.click("Atlas")
+  tab.click("A♭ open fifth: 6 leaps")
+  wait(9s)
+  tab.click("Journey")
+  expect leap_lines(tab) == ["Rosa over Juno, B → A, A minor 7"] and tab.is_visible("Play")
+}
+
+test "a route can become the order of leaps" {
+  tab = open_c_major_atlas()
+  tab.click("D major: 4 leaps")
+  route = leap_lines(tab)
+  tab.click("Use as the order")
+  expect tab.is_visible("The order of leaps") and leap_lines(tab) == route and route.size == 4
+}
+
+test "children who can't get anywhere are told so" {
+  tab = open_tab("/")
+  tab.click("One fewer")
+  tab.type("Juno starts on", "C")
+  tab.type("Pip starts on", "F♯")
+  tab.click("Atlas")
+  expect tab.is_visible("1 chord from C tritone") and tab.has_text(css(".hint"), "Move a child")
+}
