@@ -29,6 +29,7 @@ td:empty::before { content: "~"; color: #313c7a; }
   font-size: 0.8rem;
   font-weight: 700;
   text-align: center;
+  scroll-margin-top: 2.5rem;
 }
 
 /* The tints run from warm sand nearby to deep water far away. */

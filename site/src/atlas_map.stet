@@ -1,7 +1,7 @@
 // The map of reachable chords. It has a button for each, tinted by how many leaps away it is.
 import fields
 import extra/data_table
-import ./chart { Island }
+import ./chart { Island, Spot }
 import ./chords { Chord }
 import ./leaps { Pitch, pitch_count }
 import ./names
@@ -18,6 +18,18 @@ live first_nameless = @latitudes.find_where(latitude => latitude.shape.title is 
 live on_journey = Set.of(studio.journey.stops.map(places => Chord.of(places)))
 live sounding = Chord.of(player.places)
 live chosen = studio.route.map(route => Chord.of(route.end()))
+
+// There are hundreds of buttons, so Tab stops at only one of them, and the arrows go to the rest.
+var last_focused: Spot? = none
+live tab_stop = if @last_focused is some(spot) and chart.has_island(@latitudes, spot) { spot } else { chart.first_spot(@latitudes) }
+
+fn move_focus(from: Spot, event: KeyEvent) {
+  if event.alt or event.meta or not event.key.starts_with("Arrow") { return }
+  event.prevent_default()
+  event.stop_propagation()
+  to = chart.next_spot(@latitudes, from, event.key) else return
+  Window.focus("island-{to.row}-{to.root}")
+}
 
 pub view AtlasMap() {
   live lines =
@@ -58,22 +70,24 @@ view LineRow(line: Line) {
     </th>
     for root, place in @latitude.islands key root {
       <td>
-        if place is some(island) { <IslandButton island={island}/> }
+        if place is some(island) { <IslandButton island={island} spot={Spot { row: line.at, root }}/> }
       </td>
     }
   </tr>
 }
 
-view IslandButton(island: Island) {
-  live words = "{island.name}: {island.leap_count.with_noun("leap", "leaps")}"
-
+view IslandButton(island: Island, spot: Spot) {
   <button
+    id="island-{spot.row}-{spot.root}"
     class="plain island away-{min(island.leap_count, 6)}"
     class.visited={@on_journey.has(island.chord)}
     class.sounding={@sounding == island.chord}
-    aria-label={@words}
+    aria-label="{island.name}: {island.leap_count.with_noun("leap", "leaps")}"
     aria-pressed={@chosen == island.chord}
-    data-tip={@words}
+    data-tip={island.name}
+    tabindex={if spot == @tab_stop { 0 } else { -1 }}
+    on.focus={@last_focused = spot}
+    on.keydown={move_focus(spot, event)}
     on.click={studio.travel_to(island.chord)}
   >
     "{island.leap_count}"

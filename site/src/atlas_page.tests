@@ -103,3 +103,19 @@ test "children who can't get anywhere are told so" {
   tab.click("Atlas")
   expect tab.is_visible("1 chord from C tritone") and tab.has_text(css(".hint"), "Move a child")
 }
+
+test "the arrow keys cross the sea to the next chord, and Tab has one stop on any map" {
+  tab = open_c_major_atlas()
+  tab.focus("C major: 0 leaps")
+  for key in ["left", "up", "right", "right", "left"] { tab.press(key) }
+  expect tab.is_focused("D major: 4 leaps") and tab.is_visible("At the start")
+  tab.press("down")
+  tab.press("enter")
+  wait(12s)
+  expect chord_shown(tab) == "C♯ minor"
+  expect tab.name_of(css(".island[tabindex='0']")).starts_with("C♯ minor:")
+  tab.click("Journey")
+  for name in ["Juno", "Pip"] { tab.type("{name} starts on", "C") }
+  tab.click("Atlas")
+  expect tab.name_of(css(".island[tabindex='0']")) == "C unison: 0 leaps"
+}
