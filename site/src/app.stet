@@ -1,3 +1,5 @@
+import site
+import widgets/toasts
 import widgets/tooltips
 import ./deck
 import ./globe { Globe }
@@ -6,6 +8,8 @@ import ./panel { Panel }
 import ./ribbon { Ribbon }
 import ./speaker { Speaker }
 import ./synth { Synth }
+
+const config = site.Config { base: "./" }
 
 with Speaker = Synth {}
 
@@ -26,6 +30,7 @@ view Page() {
       <div class="controls"><deck.Transport/><deck.SoundSettings/></div>
     </section>
     <Panel/>
+    <toasts.ToastList/>
     <tooltips.Tooltips/>
   </main>
 }

@@ -21,7 +21,12 @@ live chosen = studio.route.map(route => Chord.of(route.end()))
 
 // There are hundreds of buttons, so Tab stops at only one of them, and the arrows go to the rest.
 var last_focused: Spot? = none
-live tab_stop = if @last_focused is some(spot) and chart.has_island(@latitudes, spot) { spot } else { chart.first_spot(@latitudes) }
+
+live tab_stop = if @last_focused is some(spot) and chart.has_island(@latitudes, spot) {
+  spot
+} else {
+  chart.first_spot(@latitudes)
+}
 
 fn move_focus(from: Spot, event: KeyEvent) {
   if event.alt or event.meta or not event.key.starts_with("Arrow") { return }
@@ -70,7 +75,9 @@ view LineRow(line: Line) {
     </th>
     for root, place in @latitude.islands key root {
       <td>
-        if place is some(island) { <IslandButton island={island} spot={Spot { row: line.at, root }}/> }
+        if place is some(island) {
+          <IslandButton island={island} spot={Spot { row: line.at, root }}/>
+        }
       </td>
     }
   </tr>

@@ -47,7 +47,9 @@ fn spots_in(latitudes: [Latitude], row: Int) -> List<Spot> {
   spots
 }
 
-pub fn has_island(latitudes: [Latitude], spot: Spot) -> Bool { spots_in(latitudes, spot.row).has(spot) }
+pub fn has_island(latitudes: [Latitude], spot: Spot) -> Bool {
+  spots_in(latitudes, spot.row).has(spot)
+}
 
 // No latitude is all sea, and the start is always on the chart.
 pub fn first_spot(latitudes: [Latitude]) -> Spot { spots_in(latitudes, 0)[0] }

@@ -1,6 +1,7 @@
 // The panel beside the globe.
 import icons { Icon }
 import widgets/tabs
+import ./address
 import ./atlas_page { AtlasPage }
 import ./order_list { OrderList }
 import ./roster { Roster }
@@ -61,6 +62,14 @@ view Tools() {
       on.click={studio.redo_change()}
     >
       <Icon name={icons.redo_2}/>
+    </button>
+    <button
+      class="ghost icon"
+      aria-label="Copy a link"
+      data-tip="Copy a link"
+      on.click={address.copy_link()}
+    >
+      <Icon name={icons.link}/>
     </button>
   </div>
 }

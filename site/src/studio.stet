@@ -1,5 +1,6 @@
 // The plan that's being worked on, and the trip that it leads to.
 import extra/undo
+import ./address
 import ./atlas { Atlas }
 import ./chords { Chord }
 import ./leaps { Leap }
@@ -7,7 +8,7 @@ import ./plan { Plan }
 import ./player
 import ./trips { Trip }
 
-pub var plan = Plan {
+pub var plan = address.linked_plan() else Plan {
   start: [0, 4, 7, 11],
   order: [
     Leap { leaper: 3, over: 1 },

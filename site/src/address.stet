@@ -1,0 +1,35 @@
+// The page's address always holds the plan, so that a reload keeps it and a link shares it.
+import browser
+import router
+import widgets/toasts
+import ./links
+import ./plan { Plan }
+import ./studio
+
+pub fn linked_plan() -> Plan? { links.read(try router.query("plan")) }
+
+fn remember() { router.replace("?plan={links.write(studio.plan)}") }
+
+// The address is left as it came until the first change.
+task follow_the_plan {
+  restart on studio.plan
+
+  if studio.can_undo or studio.can_redo { remember() }
+}
+
+task explain_a_bad_link {
+  if router.query("plan") is not none and linked_plan() is none {
+    toasts.show("That link's plan couldn't be read, so here's another.", kind: :warning)
+  }
+}
+
+pub action copy_link() {
+  skip if running
+
+  remember()
+  if await Clipboard.write(window.location.href) {
+    toasts.show("Copied a link to this journey.", kind: :success)
+  } else {
+    toasts.show("This browser wouldn't copy the link. It's in the address bar.", kind: :warning)
+  }
+}
