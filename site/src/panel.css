@@ -24,3 +24,6 @@
 
 .sheet { display: flex; flex: 1; flex-direction: column; min-height: 0; margin: 0; padding: 0; }
 .journey { display: grid; gap: 1.5rem; padding: 1rem 1.25rem; overflow-y: auto; }
+
+.tour { display: grid; padding-block: 0.2rem; text-align: start; }
+.tour small { color: var(--muted-foreground); }

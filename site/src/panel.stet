@@ -1,11 +1,13 @@
 // The panel beside the globe.
 import icons { Icon }
+import widgets/menus
 import widgets/tabs
 import ./address
 import ./atlas_page { AtlasPage }
 import ./order_list { OrderList }
 import ./roster { Roster }
 import ./studio
+import ./tours { Tour }
 
 table Page | label: Str {
   journey  | "Journey"
@@ -45,6 +47,7 @@ pub view Panel() {
 
 view Tools() {
   <div class="tools">
+    <ToursMenu/>
     <button
       class="ghost icon"
       aria-label="Undo"
@@ -72,4 +75,19 @@ view Tools() {
       <Icon name={icons.link}/>
     </button>
   </div>
+}
+
+view ToursMenu() {
+  <menus.Menu class="ghost">
+    view label() { "Tours" <Icon name={icons.chevron_down}/> }
+    for tour in Tour.all {
+      <menus.MenuItem on.click={studio.set_out_on(tour.plan())}>
+        <span class="tour">{tour.title}<small>{tour.summary}</small></span>
+      </menus.MenuItem>
+    }
+    <hr/>
+    <menus.MenuItem on.click={studio.surprise()}>
+      <span class="tour">"Surprise me"<small>"A new start, and a leap for each child"</small></span>
+    </menus.MenuItem>
+  </menus.Menu>
 }

@@ -6,17 +6,10 @@ import ./chords { Chord }
 import ./leaps { Leap }
 import ./plan { Plan }
 import ./player
+import ./tours { Tour }
 import ./trips { Trip }
 
-pub var plan = address.linked_plan() else Plan {
-  start: [0, 4, 7, 11],
-  order: [
-    Leap { leaper: 3, over: 1 },
-    Leap { leaper: 2, over: 0 },
-    Leap { leaper: 1, over: 3 },
-    Leap { leaper: 0, over: 2 },
-  ],
-}
+pub var plan = address.linked_plan() else Tour.thirds.plan()
 
 // The chord that has been chosen in the atlas.
 var destination: Chord? = none
@@ -46,6 +39,17 @@ pub fn add_leap(leap: Leap) {
   @plan = @plan.with_leap(leap)
   @destination = none
   player.show_leap(@plan.order.size - 1)
+}
+
+pub fn set_out_on(chosen: Plan) {
+  player.pause()
+  change_to(chosen)
+  @destination = none
+  player.play_from(0)
+}
+
+pub fn surprise() {
+  set_out_on(tours.surprise(@plan.start.size, Random.below(1 << 32)))
 }
 
 pub fn undo_change() {
