@@ -1,9 +1,10 @@
 import site
 import widgets/toasts
 import widgets/tooltips
+import ./commands
 import ./deck
 import ./globe { Globe }
-import ./grip
+import ./help { Help }
 import ./panel { Panel }
 import ./ribbon { Ribbon }
 import ./speaker { Speaker }
@@ -14,7 +15,7 @@ const config = site.Config { base: "./" }
 with Speaker = Synth {}
 
 view Page() {
-  <main on.keydown.escape={grip.let_go()}>
+  <main on.keydown={commands.press(event)}>
     <header>
       <h1>"Leapfrog " <em>"Around the Octave"</em></h1>
       <p>
@@ -30,6 +31,7 @@ view Page() {
       <div class="controls"><deck.Transport/><deck.SoundSettings/></div>
     </section>
     <Panel/>
+    <Help/>
     <toasts.ToastList/>
     <tooltips.Tooltips/>
   </main>

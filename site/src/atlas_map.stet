@@ -31,7 +31,6 @@ live tab_stop = if @last_focused is some(spot) and chart.has_island(@latitudes, 
 fn move_focus(from: Spot, event: KeyEvent) {
   if event.alt or event.meta or not event.key.starts_with("Arrow") { return }
   event.prevent_default()
-  event.stop_propagation()
   to = chart.next_spot(@latitudes, from, event.key) else return
   Window.focus("island-{to.row}-{to.root}")
 }

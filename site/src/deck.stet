@@ -1,6 +1,7 @@
 // The controls under the globe.
 import icons { Icon }
 import ./arpeggio { Pattern }
+import ./icon_button { IconButton }
 import ./leaps { Leap, Places }
 import ./names { child_name, pitch_name }
 import ./player
@@ -32,38 +33,18 @@ fn landing_words(places: Places, leap: Leap) -> Text {
 
 pub view Transport() {
   <div class="transport" role="group" aria-label="Playback">
-    <button
-      class="ghost icon"
-      aria-label="Back to the start"
-      data-tip="Back to the start"
-      on.click={player.go_to(0)}
-    >
-      <Icon name={icons.skip_back}/>
-    </button>
-    <button
-      class="ghost icon"
-      aria-label="One leap back"
-      data-tip="One leap back"
-      on.click={player.step_back()}
-    >
-      <Icon name={icons.chevron_left}/>
-    </button>
+    <IconButton label="Back to the start" icon={icons.skip_back} on.click={player.go_to(0)}/>
+    <IconButton label="One leap back" icon={icons.chevron_left} on.click={player.step_back()}/>
     <button class="primary play" on.click={player.toggle()}>
-      if player.is_playing {
-        <Icon name={icons.pause}/>"Pause"
-      } else {
-        <Icon name={icons.play}/>"Play"
-      }
+      <Icon name={if player.is_playing { icons.pause } else { icons.play }}/>
+      if player.is_playing { "Pause" } else { "Play" }
     </button>
-    <button
-      class="ghost icon"
-      aria-label="One leap on"
-      data-tip="One leap on"
+    <IconButton
+      label="One leap on"
+      icon={icons.chevron_right}
       disabled={player.coming is none}
       on.click={player.step()}
-    >
-      <Icon name={icons.chevron_right}/>
-    </button>
+    />
   </div>
 }
 

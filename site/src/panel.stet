@@ -4,6 +4,8 @@ import widgets/menus
 import widgets/tabs
 import ./address
 import ./atlas_page { AtlasPage }
+import ./help
+import ./icon_button { IconButton }
 import ./order_list { OrderList }
 import ./roster { Roster }
 import ./studio
@@ -48,32 +50,20 @@ pub view Panel() {
 view Tools() {
   <div class="tools">
     <ToursMenu/>
-    <button
-      class="ghost icon"
-      aria-label="Undo"
-      data-tip="Undo"
+    <IconButton
+      label="Undo"
+      icon={icons.undo_2}
       disabled={not studio.can_undo}
       on.click={studio.undo_change()}
-    >
-      <Icon name={icons.undo_2}/>
-    </button>
-    <button
-      class="ghost icon"
-      aria-label="Redo"
-      data-tip="Redo"
+    />
+    <IconButton
+      label="Redo"
+      icon={icons.redo_2}
       disabled={not studio.can_redo}
       on.click={studio.redo_change()}
-    >
-      <Icon name={icons.redo_2}/>
-    </button>
-    <button
-      class="ghost icon"
-      aria-label="Copy a link"
-      data-tip="Copy a link"
-      on.click={address.copy_link()}
-    >
-      <Icon name={icons.link}/>
-    </button>
+    />
+    <IconButton label="Copy a link" icon={icons.link} on.click={address.copy_link()}/>
+    <IconButton label="How it works" icon={icons.circle_question_mark} on.click={help.open()}/>
   </div>
 }
 

@@ -1,0 +1,2 @@
+p { margin: 0.75rem 0; }
+b { color: var(--cream); }
