@@ -21,7 +21,7 @@ body {
   --border: #2b3468;
   --input: #7580b8;
   --muted-foreground: #aab4dc;
-  background: radial-gradient(90rem 60rem at 28% 40%, #1b2560, var(--night) 62%) var(--night);
+  background: url(./stars.svg), radial-gradient(90rem 60rem at 28% 40%, #1b2560, var(--night) 62%) var(--night);
 }
 
 .child-0 { --child: #ff8a7a; --skin: #f6cfae; --hair: #c8622d; }

@@ -18,9 +18,7 @@ view Page() {
   <main on.keydown={commands.press(event)}>
     <header>
       <h1>"Leapfrog " <em>"Around the Octave"</em></h1>
-      <p>
-        "One child vaults another, lands equally far beyond, and the chord changes by one note."
-      </p>
+      <p>"A child vaults a friend and lands equally far beyond, and one note changes."</p>
     </header>
     <section class="stage" aria-label="The globe">
       <div class="sky">

@@ -20,3 +20,15 @@ test "the real synthesizer plays each instrument, and is hushed" with test_tabs 
 
   expect tab.texts(css(".chord-name text")) == ["D", "minor 7"]
 }
+
+test "the fullest screens fit a phone, and Play stays in the window" with test_tabs {
+  tab = open_tab("/?plan=0.2.4.7.9-MR.MT.RJ.JP.PT.TM.TP")
+  tab.resize(360, 700)
+  expect not tab.overflows_horizontally(css("html"))
+  expect not tab.overflows_horizontally(css(".journey"))
+  tab.click("Atlas")
+  tab.click("F♯ major 7: 5 leaps")
+  expect not tab.overflows_horizontally(css("html")) and not tab.overflows_horizontally(css(".sea"))
+  pause = tab.bounding_box("Pause")
+  expect pause.y + pause.height <= 700.0 and not pause.overlaps(tab.bounding_box(css(".route")))
+}

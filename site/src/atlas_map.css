@@ -2,8 +2,8 @@
 .sea { flex: 1; min-height: 0; margin: 0; padding: 0 0.9rem 0.75rem 1.15rem; border: 0; border-radius: 0; background: none; }
 
 .map :global(table) { width: 100%; min-width: 0; table-layout: fixed; }
-.map :global(:is(th, td)) { height: auto; min-width: 0; padding: 1.5px; border: 0; text-align: center; }
-.map :global(thead th) { padding-block: 0.3rem; background: var(--card); box-shadow: none; color: var(--cream); }
+.map :global(:is(th, td)) { height: auto; min-width: 0; padding: 1.5px; overflow: visible; border: 0; box-shadow: none; text-align: center; }
+.map :global(thead th) { padding-block: 0.3rem; z-index: 2; background: var(--card); color: var(--cream); }
 .map :global(th:first-child) { width: 8.6rem; text-align: start; }
 
 tr { --row-background: var(--card); }
@@ -54,4 +54,15 @@ td:empty::before { content: "~"; color: #313c7a; }
   height: 5px;
   border-radius: 50%;
   background: currentColor;
+}
+
+@media (width < 62rem) {
+  .sea { max-height: 60vh; padding-inline: 0.4rem; }
+}
+
+@media (width < 30rem) {
+  .map :global(:is(th, td)) { padding: 1px; font-size: 0.72rem; }
+  .map :global(th:first-child) { width: 4.2rem; line-height: 1.05; white-space: normal; }
+  tr svg { display: none; }
+  .island { height: 2rem; border-radius: 5px; }
 }

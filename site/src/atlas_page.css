@@ -1,5 +1,11 @@
 .intro { padding: 1rem 1.25rem 0; }
 .route { padding: 0.6rem 1.25rem 0.75rem; border-top: 1px solid var(--border); outline: none; background: var(--muted); }
 .route p { margin: 0.2rem 0 0; }
-ol { margin: 0 -0.6rem; padding: 0; list-style: none; }
+ol { max-height: 30vh; margin: 0 -0.6rem; padding: 0; overflow-y: auto; list-style: none; }
 li { margin: 0; }
+
+@media (width < 62rem) {
+  .intro, .route { padding-inline: 0.75rem; }
+  .route { position: sticky; bottom: 3.75rem; z-index: 4; }
+  .route h2 { font-size: 1.05rem; }
+}

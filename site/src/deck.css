@@ -16,4 +16,28 @@
 
 .settings { gap: 0.6rem; }
 .settings select { width: auto; }
+.settings input { width: 100%; min-width: 0; }
 .settings label { width: 8.5rem; gap: 0; color: var(--muted-foreground); font-size: 0.75rem; }
+
+@media (62rem <= width < 75rem) {
+  .transport { gap: 0; }
+  .play { width: 5.5rem; height: 2.4rem; }
+  .settings { gap: 0.35rem; }
+  .settings label { width: 6.6rem; white-space: nowrap; }
+}
+
+/* The globe scrolls out of sight on a narrow screen, so Pause stays within reach. */
+@media (width < 62rem) {
+  .transport {
+    position: fixed;
+    inset: auto 0 0;
+    z-index: 5;
+    justify-content: center;
+    gap: 0.9rem;
+    height: 3.75rem;
+    border-top: 1px solid var(--border);
+    background: var(--night);
+  }
+
+  .caption { min-height: 3em; align-content: center; font-size: 1.05rem; }
+}

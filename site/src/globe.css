@@ -49,3 +49,8 @@ text { text-anchor: middle; }
 @media (hover: hover) {
   .child:hover .handle { fill: rgb(255 255 255 / 0.1); }
 }
+
+@media (width < 30rem) {
+  .pitch text { font-size: 19px; }
+  .kind { font-size: 28px; }
+}

@@ -29,8 +29,8 @@ pub view Globe() {
     on.touchmove={if grip.is_holding { event.prevent_default() }}
   >
     <Planet/>
-    if grip.draft is none and player.coming is some(leap) { <Aim places={@places} leap={leap}/> }
     <polygon class="chord" points={stage.polygon(@poses.map(pose => pose.angle), chord_radius)}/>
+    if grip.draft is none and player.coming is some(leap) { <Aim places={@places} leap={leap}/> }
     for pitch in 0..pitch_count {
       <PitchMark pitch={pitch} is_taken={@places.has(pitch)} is_ringing={player.ringing == pitch}/>
     }

@@ -17,3 +17,8 @@
 .who, .note { color: var(--muted-foreground); }
 .who b { color: var(--child); }
 .makes { overflow: hidden; color: var(--cream); font: 1.05rem var(--font-heading); text-align: end; text-overflow: ellipsis; }
+
+@media (width < 30rem), (62rem <= width < 75rem) {
+  .leap-line { grid-template-columns: auto 1fr; }
+  .note { display: none; }
+}

@@ -27,3 +27,9 @@
 
 .tour { display: grid; padding-block: 0.2rem; text-align: start; }
 .tour small { color: var(--muted-foreground); }
+
+@media (width < 62rem) {
+  .bar { padding-inline: 0.75rem 0.25rem; }
+  .tools { gap: 0; }
+  .journey { padding-inline: 0.75rem; }
+}

@@ -10,10 +10,10 @@
 
 .loom {
   position: relative;
-  height: 4.75rem;
+  height: clamp(3rem, 20vh - 5rem, 6rem);
   border: 1px solid var(--border);
   border-radius: 8px;
-  background: rgb(8 11 36 / 0.6);
+  background: #0b0f2e;
 }
 
 .loom:has(:focus-visible) { outline: 2px solid var(--ring); }

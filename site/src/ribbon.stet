@@ -7,6 +7,9 @@ import ./player
 import ./studio
 import ./trips { Trip }
 
+// How far a stay is drawn on each side of its stops.
+const overhang = 0.3
+
 // A child keeps one pitch from the first of these stops to the last.
 data Stay { pitch: Pitch, first: Int, last: Int }
 
@@ -23,10 +26,10 @@ fn stays(trip: Trip, child: Child) -> List<Stay> {
   found
 }
 
-// Draws each stay as a level line. The command before each moves there, or draws a line there.
+// Draws each stay as a level line. They're joined by SVG's "L" for a line, or "M" for a gap.
 fn thread(held: [Stay], joined_by: Str) -> Text {
   held
-    .map(stay => "{F64(stay.first) - 0.3} {-stay.pitch} H{F64(stay.last) + 0.3}")
+    .map(stay => "{F64(stay.first) - overhang} {-stay.pitch} H{F64(stay.last) + overhang}")
     .join(" {joined_by}")
 }
 
@@ -34,7 +37,7 @@ live leap_count = studio.trip.leaps.size
 live chord_count = Set.of(studio.trip.stops.map(places => Chord.of(places))).size
 
 pub view Ribbon() {
-  live width = max(@leap_count, 1)
+  live width = max(F64(@leap_count), overhang)
   live progress = player.flight?.progress
   live playhead = if @progress is some(flown) {
     F64(player.next_index else 0) + flown
@@ -63,7 +66,7 @@ pub view Ribbon() {
       >
         for child in 0..studio.plan.start.size { <Thread child={child}/> }
       </svg>
-      <div class="playhead" style.left="{(100.0 * @playhead / F64(@width)).round_to(2)}%"></div>
+      <div class="playhead" style.left="{(100.0 * @playhead / @width).round_to(2)}%"></div>
       <input
         type="range"
         aria-label="Place in the trip"

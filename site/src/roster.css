@@ -16,3 +16,9 @@ li { display: grid; grid-template-columns: 4rem 4.4rem auto 1fr; gap: 0.6rem; al
 }
 
 .friend:hover:enabled { background: var(--child); color: var(--night); }
+
+@media (width < 30rem), (62rem <= width < 75rem) {
+  li { grid-template-columns: 2.3rem 4rem auto 1fr; gap: 0.35rem; }
+  .name::before { display: none; }
+  .friends { gap: 0.2rem; }
+}

@@ -7,13 +7,13 @@ import ./names { familiar_shapes }
 import ./plan { Plan }
 import ./trips { Trip }
 
-pub table Tour | title: Str          | summary: Str                               | link: Str {
-  thirds       | "Falling thirds"    | "Every major and minor seventh, once each" | "0.4.7.11-RJ.PM.JR.MP"
-  stairs       | "Up the stairs"     | "Three children climb by whole steps"      | "0.4.7-MP.PM.JM.JP"
-  cloud        | "Cloud walk"        | "Sevenths and suspensions, drifting down"  | "9.0.4.7-PM.RJ.MP.JR"
-  lanterns     | "Lantern parade"    | "Five children, who meet and part"         | "0.4.7.11.2-MP.PT.TJ.JR.TR.RJ"
-  attic        | "The attic"         | "A diminished chord, with no way out"      | "0.3.6.9-MR.RP.PJ.JP"
-  long_way     | "The long way home" | "Seven leaps unfold into 560"              | "0.2.4.7.9-MR.MT.RJ.JP.PT.TM.TP"
+pub table Tour | title: Str          | summary: Str                              | link: Str {
+  thirds       | "Falling thirds"    | "All 24 major 7 and minor 7 chords"       | "0.4.7.11-RJ.PM.JR.MP"
+  stairs       | "Up the stairs"     | "Three children climb by whole steps"     | "0.4.7-MP.PM.JM.JP"
+  cloud        | "Cloud walk"        | "Sevenths and suspensions, drifting down" | "9.0.4.7-PM.RJ.MP.JR"
+  lanterns     | "Lantern parade"    | "Five children, who meet and part"        | "0.4.7.11.2-MP.PT.TJ.JR.TR.RJ"
+  attic        | "The attic"         | "A diminished chord, with no way out"     | "0.3.6.9-MR.RP.PJ.JP"
+  long_way     | "The long way home" | "Seven leaps unfold into 560"             | "0.2.4.7.9-MR.MT.RJ.JP.PT.TM.TP"
 }
 
 pub fn Tour.plan(self) -> Plan { links.read(@link) else panic("a tour's link can't be read") }
