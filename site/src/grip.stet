@@ -58,3 +58,10 @@ task let_go_on_leaving {
     let_go()
   }
 }
+
+// Another finger may change the plan, and even send the held child home.
+task let_go_of_an_old_plan {
+  restart on studio.plan
+
+  let_go()
+}

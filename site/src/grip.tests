@@ -69,3 +69,15 @@ test "a finger drags a child, and a canceled touch changes nothing" {
   tab.finger_up()
   expect tab.value("Milo starts on") == "2"
 }
+
+test "a held child who's sent home by another finger is let go" {
+  tab = open_tab("/")
+  tab.finger_down(css(".globe"), -107.0, -186.0)
+  tab.finger_move(css(".globe"), -215.0, 0.0)
+  expect chord_shown(tab) == "A minor 7"
+  tab.click("One fewer")
+  expect chord_shown(tab) == "C major"
+  tab.finger_move(css(".globe"), -186.0, 107.0)
+  tab.finger_up()
+  expect chord_shown(tab) == "C major" and tab.count(css(".holding")) == 0
+}
