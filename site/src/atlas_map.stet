@@ -35,6 +35,15 @@ fn move_focus(from: Spot, event: KeyEvent) {
   Window.focus("island-{to.row}-{to.root}")
 }
 
+// The route takes its room from the map, which could hide the chord that was just chosen.
+action choose(island: Island, spot: Spot) {
+  restart if running
+
+  studio.travel_to(island.chord)
+  await next_draw()
+  Window.scroll_into_view("island-{spot.row}-{spot.root}")
+}
+
 pub view AtlasMap() {
   live lines =
     List.filled_by(@latitudes.size, at => Line { kind: chart.label(@latitudes[at].shape), at })
@@ -94,7 +103,7 @@ view IslandButton(island: Island, spot: Spot) {
     tabindex={if spot == @tab_stop { 0 } else { -1 }}
     on.focus={@last_focused = spot}
     on.keydown={move_focus(spot, event)}
-    on.click={studio.travel_to(island.chord)}
+    on.click={choose(island, spot)}
   >
     "{island.leap_count}"
   </button>

@@ -119,3 +119,13 @@ test "the arrow keys cross the sea to the next chord, and Tab has one stop on an
   tab.click("Atlas")
   expect tab.name_of(css(".island[tabindex='0']")) == "C unison: 0 leaps"
 }
+
+test "a chord at the bottom of the map stays in sight when its route opens" {
+  tab = open_tab("/")
+  tab.resize(1280, 800)
+  tab.click("Atlas")
+  tab.click("A♭ open fifth: 6 leaps")
+  wait(100ms)
+  chosen = tab.bounding_box(css(".island[aria-pressed=true]"))
+  expect chosen.y + chosen.height <= tab.bounding_box(css(".route")).y + 1.0
+}
