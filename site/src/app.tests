@@ -1,4 +1,5 @@
 import test_tabs { css, open_tab, wait }
+import ./helpers { Listener }
 
 test "the globe marks the pitches that are stood on, and names their chord" with test_tabs {
   tab = open_tab("/")
@@ -31,4 +32,16 @@ test "the fullest screens fit a phone, and Play stays in the window" with test_t
   expect not tab.overflows_horizontally(css("html")) and not tab.overflows_horizontally(css(".sea"))
   pause = tab.bounding_box("Pause")
   expect pause.y + pause.height <= 700.0 and not pause.overlaps(tab.bounding_box(css(".route")))
+}
+
+test "pressing things at random never breaks the page" with test_tabs, Speaker = Listener {} {
+  set_time_limit(120s)
+  tab = open_tab(each("/", "/?plan=0.4.7-MJ", "/?plan=0.0.6.3.9-MT.TP"))
+  tab.set_frame_rate(4)
+  for _ in 0..10 {
+    tab.run_random_steps(6)
+    wait(1300ms)
+  }
+
+  expect tab.is_visible(css(".globe"))
 }
