@@ -8,6 +8,7 @@ pub fn Chord.has(self, pitch: Pitch) -> Bool { ((@bits >> pitch) & 1) == 1 }
 
 pub fn Chord.of(pitches: [Pitch]) -> Chord {
   claim every pitch: Pitch { result.has(pitch) == pitches.has(pitch) }
+  claim result.bits < 1 << pitch_count
 
   var bits: u16 = 0
   for pitch in pitches { bits |= 1 << pitch }
@@ -30,3 +31,10 @@ pub fn Chord.transposed(self, semitones: Int) -> Chord {
 
 // Of a chord's twelve transpositions, the one that's packed closest above C has the least.
 pub fn Chord.spread(self) -> Int { @bits }
+
+// So the atlas can't list one chord twice, or miss a shorter route to it under another guise.
+pub proof fn the_same_pitches_make_the_same_chord(a: [Pitch], b: [Pitch]) {
+  require every pitch: Pitch { a.has(pitch) == b.has(pitch) }
+
+  claim Chord.of(a) == Chord.of(b)
+}

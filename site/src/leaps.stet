@@ -53,6 +53,13 @@ pub proof fn the_same_leap_twice_restores(places: Places, leap: Leap) {
   claim after(after(places, leap), leap) == places
 }
 
+// This is why some chords are out of reach, as the page's help says.
+pub proof fn nobody_changes_between_odd_and_even(places: Places, leap: Leap, child: Child) {
+  require leap.fits(places.size) and child < places.size
+
+  claim after(places, leap)[child] % 2 == places[child] % 2
+}
+
 // Where the children stand once they've made all these leaps, in order.
 pub spec fn follow(start: Places, leaps: [Leap]) -> Places {
   require all_fit(leaps, start.size)
