@@ -20,7 +20,6 @@ pub fn rounds_until_home(plan: Plan) -> Int {
   proof one_more_round(plan, 0)
   while places != plan.start {
     invariant 1 <= rounds <= ways_to_stand and places == after_rounds(plan, rounds)
-    invariant every sooner in 1..rounds { after_rounds(plan, sooner) != plan.start }
     decreases ways_to_stand - rounds
 
     proof cannot_stay_away(plan, rounds)
@@ -37,11 +36,7 @@ fn play_round(start: Places, order: [Leap]) -> Places {
   claim result == follow(start, order)
 
   var places = start
-  for at, leap in order {
-    invariant places == follow(start, order[..at])
-
-    places = after(places, leap)
-  }
+  for leap in order { places = after(places, leap) }
 
   places
 }

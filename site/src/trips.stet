@@ -21,7 +21,6 @@ pub fn Trip.along(start: Places, route: [Leap]) -> Trip {
 
   var trip = Trip { stops: [start], leaps: [] }
   for at, leap in route {
-    invariant trip.start() == start and trip.leaps == route[..at]
     invariant trip.end() == follow(start, route[..at])
 
     trip.add(leap)

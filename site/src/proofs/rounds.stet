@@ -13,11 +13,6 @@ spec fn serial_number(places: Places) -> Int {
     + 20736 * (places.get(4) else 0)
 }
 
-proof fn serial_numbers_differ(a: Places, b: Places) {
-  require a.size == b.size and a != b
-  claim serial_number(a) != serial_number(b)
-}
-
 proof fn follow_in_two_parts(start: Places, first: [Leap], second: [Leap]) {
   require all_fit(first, start.size) and all_fit(second, start.size)
   claim follow(start, first + second) == follow(follow(start, first), second)
@@ -40,6 +35,8 @@ proof fn stay_apart(a: Places, b: Places, route: [Leap]) {
   if route.last() is some(last) {
     earlier = route[..route.size - 1]
     stay_apart(a, b, earlier)
+
+    // If the last leap brought them together, making it again couldn't restore them both.
     leaps.the_same_leap_twice_restores(follow(a, earlier), last)
     leaps.the_same_leap_twice_restores(follow(b, earlier), last)
   }
@@ -52,7 +49,6 @@ proof fn no_repeat_before_home(plan: Plan, early: Int, late: Int) {
   if early > 0 {
     no_repeat_before_home(plan, early - 1, late - 1)
     one_more_round(plan, early - 1)
-    one_more_round(plan, late - 1)
     stay_apart(after_rounds(plan, early - 1), after_rounds(plan, late - 1), plan.order)
   }
 }
@@ -68,7 +64,6 @@ proof fn cannot_stay_away(plan: Plan, rounds: Int) {
     }
   } by {
     no_repeat_before_home(plan, early, late)
-    serial_numbers_differ(after_rounds(plan, early), after_rounds(plan, late))
   }
 
   pigeonhole_in_range(
