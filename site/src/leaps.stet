@@ -22,7 +22,11 @@ pub spec fn all_fit(leaps: [Leap], child_count: Int) -> Bool {
   every leap in leaps { leap.fits(child_count) }
 }
 
-pub fn wrap(semitones: Int) -> Pitch { semitones.floor_mod(pitch_count) }
+pub fn wrap(semitones: Int) -> Pitch {
+  claim (semitones - result) % 12 == 0
+
+  semitones.floor_mod(pitch_count)
+}
 
 pub fn mirror(pitch: Pitch, across: Pitch) -> Pitch { wrap(2 * across - pitch) }
 

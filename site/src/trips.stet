@@ -12,7 +12,11 @@ pub type Trip { pub readonly stops: List<Places>, pub readonly leaps: List<Leap>
 
 pub fn Trip.start(self) -> Places { @stops[0] }
 
-pub fn Trip.end(self) -> Places { @stops[@stops.size - 1] }
+pub fn Trip.end(self) -> Places {
+  claim @stops.last() == result
+
+  @stops[@stops.size - 1]
+}
 
 pub fn Trip.along(start: Places, route: [Leap]) -> Trip {
   proved require all_fit(route, start.size)
