@@ -129,3 +129,19 @@ test "a chord at the bottom of the map stays in sight when its route opens" {
   chosen = tab.bounding_box(css(".island[aria-pressed=true]"))
   expect chosen.y + chosen.height <= tab.bounding_box(css(".route")).y + 1.0
 }
+
+test "the map's columns go up from C, and nameless chords come after the divider" {
+  tab = open_c_major_atlas()
+  expect tab.texts(css("thead th")).join(" ") == "Kind of chord C C♯ D E♭ E F F♯ G A♭ A B♭ B"
+  expect tab.texts(css(".divider + tr th")) == ["0·1·2"]
+}
+
+test "a route marks the leap that was made last, and leaves the journey's dots alone" {
+  tab = open_tab("/?plan=0.4.7-MJ")
+  tab.click("Atlas")
+  tab.click("D major: 4 leaps")
+  expect tab.count(css(".leap-line[aria-current]")) == 0
+  wait(10s)
+  expect tab.texts(css(".leap-line[aria-current] .makes")) == ["D major"]
+  expect tab.count(css(".visited")) == 2
+}

@@ -82,3 +82,10 @@ test "the chosen arpeggio and instrument are played, and each note lights its pi
 
   expect lit == ["C", "B", "G", "E"]
 }
+
+test "the chime is on the pitch that the leaper lands on" {
+  tab = open_tab("/?plan=0.4.7-MJ")
+  tab.click("One leap on")
+  chimes = Speaker.play.calls[0].args.notes.filter(note => note.voice == :chime)
+  expect chimes.map(note => arpeggio.pitch_of(note.key)) == [8]
+}

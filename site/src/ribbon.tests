@@ -32,3 +32,13 @@ test "sliding along the ribbon goes to that chord, and the journey goes on from 
   wait(1s)
   expect chord_shown(tab) == "A minor 7" and tab.is_visible("Leap 1 of 24")
 }
+
+test "the playhead follows a leap through the air, from the left again once the journey is home" {
+  tab = open_tab("/?plan=0.4.7-MJ")
+  tab.set_frame_rate(100)
+  tab.type("Tempo", "30")
+  tab.type("Place in the trip", "2")
+  tab.click("One leap on")
+  wait(450ms)
+  expect tab.attribute(css(".playhead"), "style") == "left: 25%;"
+}

@@ -91,3 +91,10 @@ test "a leap is dragged to another place in the order" {
   expect tab.texts(css(".who"))
     == ["Pip over Milo", "Juno over Rosa", "Rosa over Juno", "Milo over Pip"]
 }
+
+test "a leap can be removed in a later round" {
+  tab = open_tab("/")
+  tab.type("Place in the trip", "10")
+  tab.click("Remove leap 1, Rosa over Juno")
+  expect tab.texts(css(".who")) == ["Pip over Milo", "Juno over Rosa", "Milo over Pip"]
+}
