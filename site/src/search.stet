@@ -31,6 +31,7 @@ pub fn shortest_routes(start: Places) -> Map<Places, Route> {
   routes[start] = []
   spec var depth = 0
 
+  // The frontier is what's `depth` leaps away, and everything nearer has been surrounded.
   while not frontier.is_empty() {
     invariant is_within(routes, start, 0)
     invariant every end, route in routes { leads_to(start, route, end) and route.size <= depth }
@@ -54,6 +55,8 @@ pub fn shortest_routes(start: Places) -> Map<Places, Route> {
 
       spec before = routes
       next.append(surround(edit routes, places, choices))
+
+      // These places are now surrounded, and whatever was before still is.
       prove is_surrounded(routes, places, depth + 1)
       prove every other, route in before {
         if is_surrounded(before, other, route.size + 1) {
