@@ -1,6 +1,7 @@
-// What the page tests share.
+// What the tests share.
 import test_tabs { BrowserTab, css }
 import ./arpeggio
+import ./leaps { Pitch }
 import ./names
 import ./speaker { Note, Speaker }
 
@@ -33,4 +34,11 @@ pub fn drawn_at(tab: BrowserTab, name: Str) -> Text? {
 pub fn leap_lines(tab: BrowserTab) -> List<Text> {
   (who, note, makes) = (tab.texts(css(".who")), tab.texts(css(".note")), tab.texts(css(".makes")))
   List.filled_by(who.size, at => "{who[at]}, {note[at]}, {makes[at]}")
+}
+
+// All 4,095 chords, each as its pitches upward from C.
+pub fn every_chord() -> List<List<Pitch>> {
+  List.filled_by(4095, at => {
+    List.filled_by(12, leaps.wrap).filter(pitch => (((at + 1) >> pitch) & 1) == 1)
+  })
 }
