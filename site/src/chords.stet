@@ -3,12 +3,12 @@ import ./leaps { Pitch, pitch_count }
 
 // Each pitch has one bit, and C has the lowest.
 pub type Chord { bits: u16 }
+  claim @bits < 1 << pitch_count
 
 pub fn Chord.has(self, pitch: Pitch) -> Bool { ((@bits >> pitch) & 1) == 1 }
 
 pub fn Chord.of(pitches: [Pitch]) -> Chord {
   claim every pitch: Pitch { result.has(pitch) == pitches.has(pitch) }
-  claim result.bits < 1 << pitch_count
 
   var bits: u16 = 0
   for pitch in pitches { bits |= 1 << pitch }
@@ -17,6 +17,8 @@ pub fn Chord.of(pitches: [Pitch]) -> Chord {
 
 // The chord's pitches, upward from C.
 pub fn Chord.pitches(self) -> List<Pitch> {
+  claim every pitch: Pitch { result.has(pitch) == @has(pitch) }
+
   var pitches = List<Pitch>()
   for pitch in 0..pitch_count {
     if @has(pitch) { pitches.push(pitch) }
@@ -26,6 +28,8 @@ pub fn Chord.pitches(self) -> List<Pitch> {
 }
 
 pub fn Chord.transposed(self, semitones: Int) -> Chord {
+  claim every pitch: Pitch { result.has(pitch) == @has((pitch - semitones).floor_mod(12)) }
+
   Chord.of(@pitches().map(pitch => leaps.wrap(pitch + semitones)))
 }
 

@@ -72,9 +72,18 @@ const titles: Map<Chord, Text?> =
 
 pub data Spelling { root: Pitch, shape: Shape }
 
+// Whether the shape's intervals, counted up from the root, give just this chord's pitches.
+pub spec fn Spelling.stands_for(self, chord: Chord) -> Bool {
+  every pitch: Pitch {
+    chord.has(pitch) == @shape.intervals.has((pitch - @root).floor_mod(12))
+  }
+}
+
 // A chord with no familiar name is spelled from the root that packs it closest. If several roots
 // would do, as for an augmented chord, it's the first one up from C.
 pub fn spell(chord: Chord) -> Spelling {
+  claim result.stands_for(chord) and chord.has(result.root)
+
   root = chord.pitches().min_by(candidate => {
     on_c = chord.transposed(-candidate)
     (not titles.has(on_c), on_c.spread())

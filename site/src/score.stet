@@ -1,5 +1,5 @@
 // Says which notes are played for a chord, and when.
-import ./arpeggio { Pattern, beats_in_bar, key_from }
+import ./arpeggio { Pattern, beats_in_bar, key_from, pitch_of }
 import ./chords { Chord }
 import ./leaps { Pitch, Places }
 import ./names
@@ -14,8 +14,18 @@ pub fn Style.bar_length(self) -> Duration { 1m / @tempo }
 
 pub fn Style.beat_length(self) -> Duration { @bar_length() / beats_in_bar }
 
+// Whether every note is on a pitch that a child stands on, and every child's pitch has a note.
+spec fn sounds_just(notes: [Note], places: Places) -> Bool {
+  (every note in notes { places.has(pitch_of(note.key)) }) and every pitch in places {
+    any note in notes { pitch_of(note.key) == pitch }
+  }
+}
+
 // A bar that begins after `delay`. If it begins with a landing, that note rings out above it.
 pub fn bar(places: Places, landed_on: Pitch?, style: Style, delay: Duration) -> List<Note> {
+  proved require if landed_on is some(pitch) { places.has(pitch) }
+  claim sounds_just(result, places)
+
   var notes = List<Note>()
   for beat, key in arpeggio.arpeggio(places, style.pattern) {
     notes.push(Note {
@@ -35,6 +45,8 @@ pub fn bar(places: Places, landed_on: Pitch?, style: Style, delay: Duration) -> 
 
 // The whole chord in one quick sweep, for someone who's trying things out.
 pub fn strum(places: Places, style: Style) -> List<Note> {
+  claim sounds_just(result, places)
+
   keys = arpeggio.ladder(places)
   List.filled_by(keys.size, rung => {
     Note { key: keys[rung], voice: :lead(style.instrument), delay: 35ms * rung }
