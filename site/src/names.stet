@@ -93,6 +93,14 @@ pub fn spell(chord: Chord) -> Spelling {
   Spelling { root, shape: Shape { intervals: on_c.pitches(), title: titles.get(on_c) else none } }
 }
 
+// So no chord can take another's place on the map.
+pub proof fn a_spelling_stands_for_one_chord(spelling: Spelling, a: Chord, b: Chord) {
+  require spelling.stands_for(a) and spelling.stands_for(b)
+  claim a == b
+
+  chords.a_chord_is_just_its_pitches(a, b)
+}
+
 // The chord's notes upward from its root, such as "A C E".
 pub fn Spelling.notes(self) -> Text {
   @shape.intervals.map(interval => pitch_name(leaps.wrap(@root + interval))).join(" ")
