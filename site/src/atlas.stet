@@ -19,6 +19,8 @@ pub type Atlas { pub readonly start: Places, pub readonly routes: Map<Chord, Rou
 
 pub fn Atlas.new(start: Places) -> Atlas {
   claim result.start == start
+  claim never panics
+  claim terminates
 
   // Many ways of standing make the same chord, so this keeps the nearest of them.
   found = search.shortest_routes(start)

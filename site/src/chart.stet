@@ -31,6 +31,9 @@ spec fn Latitude.is_true_to(self, atlas: Atlas) -> Bool {
 
 // Familiar shapes come first. The rest go by their number of notes, and then by their intervals.
 pub fn chart(atlas: Atlas) -> List<Latitude> {
+  claim never panics
+  claim terminates
+
   // No chord is left out, nothing else is put in, and no shape has two rows.
   claim every chord, _ in atlas.routes {
     any latitude in result { latitude.shows(chord) }

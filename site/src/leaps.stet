@@ -73,6 +73,18 @@ pub spec fn follow(start: Places, leaps: [Leap]) -> Places {
   after(follow(start, leaps[..leaps.size - 1]), last)
 }
 
+// There are no more ways than this for the children to stand, which is why searches end.
+pub const ways_to_stand = 12 * 12 * 12 * 12 * 12
+
+// Reads the places as the digits of a number in base twelve.
+pub spec fn serial_number(places: Places) -> Int {
+  places[0]
+    + 12 * places[1]
+    + 144 * places[2]
+    + 1728 * (places.get(3) else 0)
+    + 20736 * (places.get(4) else 0)
+}
+
 // Every leap that this many children can make.
 pub fn possible_leaps(child_count: Int) -> List<Leap> {
   require fewest_children <= child_count <= most_children

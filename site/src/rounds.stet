@@ -1,5 +1,5 @@
 // However the leaps are ordered, repeating them brings everyone home in the end.
-import ./leaps { Leap, Places, after, all_fit, follow }
+import ./leaps { Leap, Places, after, all_fit, follow, serial_number, ways_to_stand }
 import ./plan { Plan }
 
 part proofs/rounds

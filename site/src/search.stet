@@ -1,5 +1,7 @@
 // Finds every way of standing that leaps can reach, and a shortest route to each.
-import ./leaps { Leap, Places, after, all_fit, follow, possible_leaps }
+import ./leaps {
+  Leap, Places, after, all_fit, follow, possible_leaps, serial_number, ways_to_stand,
+}
 
 pub type Route = List<Leap>
 
@@ -40,8 +42,13 @@ pub fn shortest_routes(start: Places) -> Map<Places, Route> {
       frontier.has(places) or is_surrounded(routes, places, route.size + 1)
     }
 
+    invariant routes.size <= ways_to_stand
+    decreases ways_to_stand - routes.size + frontier.size
+
+    spec known = routes.size
     var next = List<Places>()
     for at, places in frontier {
+      invariant routes.size == known + next.size
       invariant is_within(routes, start, 0)
       invariant every end, route in routes {
         leads_to(start, route, end) and route.size <= depth + 1
@@ -65,6 +72,7 @@ pub fn shortest_routes(start: Places) -> Map<Places, Route> {
       }
     }
 
+    proof only_so_many(routes, start.size)
     frontier = next
     spec depth += 1
   }
@@ -81,6 +89,7 @@ pub fn shortest_routes(start: Places) -> Map<Places, Route> {
 // Adds a route to whatever is new one leap on from these places, and returns what was new.
 fn surround(edit routes: Map<Places, Route>, places: Places, choices: [Leap]) -> List<Places> {
   proved require routes.has(places) and all_fit(choices, places.size)
+  claim routes.size == (old routes).size + result.size
   claim every known, route in old routes { routes.get(known) == route }
   claim every leap in choices { routes.has(after(places, leap)) }
   claim every end in result { routes.has(end) and not (old routes).has(end) }
@@ -101,6 +110,13 @@ fn surround(edit routes: Map<Places, Route>, places: Places, choices: [Leap]) ->
   }
 
   found
+}
+
+proof fn only_so_many(routes: Map<Places, Route>, child_count: Int) {
+  require every places, _ in routes { places.size == child_count }
+  claim routes.size <= ways_to_stand
+
+  pigeonhole_in_range(routes.keys(), serial_number, 0, ways_to_stand)
 }
 
 // Once everything found is surrounded, no series of leaps can get out, or get anywhere sooner.

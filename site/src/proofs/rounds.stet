@@ -2,17 +2,6 @@
 // second time has to be the start. There are only so many ways to stand, so one does come up again.
 part of rounds
 
-const ways_to_stand = 12 * 12 * 12 * 12 * 12
-
-// Reads the places as the digits of a number in base twelve.
-spec fn serial_number(places: Places) -> Int {
-  places[0]
-    + 12 * places[1]
-    + 144 * places[2]
-    + 1728 * (places.get(3) else 0)
-    + 20736 * (places.get(4) else 0)
-}
-
 proof fn follow_in_two_parts(start: Places, first: [Leap], second: [Leap]) {
   require all_fit(first, start.size) and all_fit(second, start.size)
   claim follow(start, first + second) == follow(follow(start, first), second)
