@@ -40,6 +40,7 @@ pub fn Atlas.new(start: Places) -> Atlas {
 
 // The trip that the page plays when this chord is chosen. It's none if the chord is out of reach.
 pub fn Atlas.trip_to(self, chord: Chord) -> Trip? {
+  claim never panics
   claim (result is none) == not @routes.has(chord)
   claim if result is some(trip) {
     trip.start() == @start and Chord.of(trip.end()) == chord and trip.leaps == @routes[chord]

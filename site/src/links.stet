@@ -12,6 +12,8 @@ pub fn write(plan: Plan) -> Text {
 
 // Returns none unless all of the text makes a plan that the page allows.
 pub fn read(text: Str) -> Plan? {
+  claim never panics  // Anyone can send a link, with anything in it.
+
   (start_text, order_text) = text.cut('-')
   var pitches = List<Pitch>(), order = List<Leap>()
   for word in start_text.split('.') { pitches.push(try Pitch.of(try word.to_int())) }

@@ -11,6 +11,7 @@ pub fn Plan.has_room(self) -> Bool { @order.size < longest_order }
 
 pub fn Plan.with_start(self, child: Child, pitch: Pitch) -> Plan {
   require child < @start.size
+  claim result.start == @start[..child] + [pitch] + @start[child + 1..] and result.order == @order
 
   var start = @start
   start[child] = pitch
@@ -28,6 +29,12 @@ pub fn Plan.without_leap(self, position: Size) -> Plan {
 }
 
 pub fn Plan.with_leap_moved(self, from: Size, to: Size) -> Plan {
+  require from < @order.size and to < @order.size
+  claim result.start == @start and result.order[to] == @order[from]
+
+  // The other leaps keep their order.
+  claim result.order[..to] + result.order[to + 1..] == @order[..from] + @order[from + 1..]
+
   var order = @order
   order.insert(to, order.remove(from))
   Plan { ..self, order }
@@ -36,6 +43,8 @@ pub fn Plan.with_leap_moved(self, from: Size, to: Size) -> Plan {
 // A newcomer starts on the first free pitch round the circle of fifths from the last child.
 pub fn Plan.with_another_child(self) -> Plan {
   require @start.size < most_children
+  claim result.start[..@start.size] == @start and result.order == @order
+  claim result.start.size == @start.size + 1 and not @start.has(result.start[@start.size])
 
   var pitch = @start[@start.size - 1]
   while @start.has(pitch) { pitch = leaps.wrap(pitch + 7) }
@@ -45,6 +54,9 @@ pub fn Plan.with_another_child(self) -> Plan {
 // The last child goes home, and every leap that they were part of goes too.
 pub fn Plan.without_last_child(self) -> Plan {
   require @start.size > fewest_children
+  claim result.start == @start[..@start.size - 1]
+  claim result.order
+    == @order.filter(leap => leap.leaper != @start.size - 1 and leap.over != @start.size - 1)
 
   staying = @start.size - 1
   Plan { start: @start[..staying], order: @order.filter(leap => leap.fits(staying)) }

@@ -19,3 +19,13 @@ test "a newcomer passes over pitches that are taken" {
 test "a child who leaves takes their leaps along, whichever side they were on" {
   expect sample.without_last_child() == Plan { start: [0, 4, 7], order: [a, a] }
 }
+
+// The claims say that the pitch is free, but not that the search for it ends.
+test "there's always a pitch for a newcomer" {
+  for at in 0..12 * 12 * 12 * 12 {
+    four = [1, 12, 144, 1728].map(digit => leaps.wrap(at / digit))
+    for start in [four[..3], four[..]] {
+      expect Plan { start, order: [] }.with_another_child().start.size == start.size + 1
+    }
+  }
+}

@@ -37,6 +37,8 @@ pub fn Trip.along(start: Places, route: [Leap]) -> Trip {
 pub fn Trip.round_and_round(plan: Plan) -> Trip {
   claim result.start() == plan.start and result.end() == plan.start
   claim result.leaps == plan.order.repeat(rounds_until_home(plan))
+  claim never panics except [prelude.Slice.repeat]  // The prover can't rule out a panic in there.
+  claim terminates
 
   Trip.along(plan.start, plan.order.repeat(rounds_until_home(plan)))
 }
