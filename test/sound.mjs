@@ -4,7 +4,7 @@ import assert from "node:assert/strict"
 import { readFileSync } from "node:fs"
 import { after, test } from "node:test"
 import { openTab, serve } from "./chromium.mjs"
-import { Sound, keyName } from "./ear.mjs"
+import { Sound, keyName, keyNamed } from "./ear.mjs"
 
 const site = await serve(process.env.SITE)
 const tab = await openTab(readFileSync(new URL("booth.js", import.meta.url), "utf8"))
@@ -12,8 +12,9 @@ after(() => Promise.all([tab.close(), site.close()]))
 
 const instruments = ["harp", "music_box", "marimba"]
 
-// A peak that's easily heard, at 26 dB below full scale.
+// A peak that's easily heard is 26 dB below full scale, and one that isn't heard is 60 dB below.
 const audible = 0.05
+const silent = 0.001
 
 const wait = seconds => tab.run(seconds => booth.wait(seconds), seconds)
 
@@ -70,4 +71,106 @@ test("each instrument sounds each of the twelve pitches, in tune", async () => {
       }
     }
   }
+})
+
+// The tape starts with the page's first sound, so this makes one and lets it fade. What's played
+// next begins a second into the tape, with some quiet before it.
+async function leadIn() {
+  await click("Play")
+  await click("Pause")
+  await wait(1)
+}
+
+test("an arpeggio rolls in time, over its root, and a leap lands with a chime", async () => {
+  // Milo leaps from C to A♭, which turns C major 9 into E 7♯9. A bar lasts three seconds.
+  const sound = await record({ plan: "0.4.7.11.2-MJ", seconds: 7.2, Tempo: 20 }, async () => {
+    await leadIn()
+    await click("Play")
+    await wait(6)
+  })
+
+  const tune = "C4 E4 G4 B4 D5 B4 G4 E4 A♭3 E4 G4 B4 D5 B4 G4 E4".split(" ")
+  const start = sound.timeStruck(keyNamed("C4"), 1)
+  assert.ok(1 <= start && start <= 1.05, `the first note came at ${start} s`)
+
+  const beats = tune.map((_, beat) => start + (beat * 3) / 8)
+  assert.deepEqual(beats.map(time => keyName(sound.keyStruckAt(time, keyNamed("G3")))), tune)
+  for (const [beat, time] of beats.entries()) {
+    const late = sound.timeStruck(keyNamed(tune[beat]), time) - time
+    assert.ok(Math.abs(late) <= 0.02, `beat ${beat + 1} is ${late} s late`)
+  }
+
+  const bass = from => keyName(sound.between(from, from + 2).loudestKey(21, keyNamed("E3")))
+  assert.deepEqual([bass(beats[0]), bass(beats[8])], ["C3", "E2"])
+
+  // The tune's A♭3 has a faint overtone on this key, so the chime has to be stronger than that.
+  const chime = sound.between(beats[8], beats[9]).strength(keyNamed("A♭5"))
+  assert.equal(keyName(sound.keyStruckAt(beats[8], keyNamed("E5"))), "A♭5")
+  assert.ok(chime > audible / 2, `the chime's strength is ${chime}`)
+  for (const side of ["left", "right"]) {
+    assert.ok(beats.every(time => sound.ear(side).between(time, time + 0.1).peak() > audible), side)
+  }
+})
+
+test("Pause fades the sound and drops the notes to come, and Play is heard again", async () => {
+  // By 1.3 s a child is in the air, and the bar that's due at 2 s has gone to the synthesizer.
+  const sound = await record({ plan: "0.4.7-MJ", seconds: 4.5, Tempo: 30 }, async () => {
+    await click("Play")
+    await wait(1.4)
+    await click("Pause")
+    await wait(2.4)
+    await click("Play")
+  })
+
+  const playing = sound.between(1.3, 1.4)
+  assert.ok(playing.peak() > audible)
+  assert.ok(sound.between(1.4, 1.5).sharpestCorner() <= playing.sharpestCorner(), "there's a click")
+  assert.ok(sound.between(1.6, 3.8).peak() < playing.peak() / 5, "the music goes on")
+  assert.ok(sound.between(1.8, 2).peak() > silent, "the hall doesn't ring on")
+  assert.ok(sound.between(3.3, 3.8).peak() < silent, "it never falls silent")
+  assert.ok(sound.between(3.8, 4).peak() > audible, "the hush never ends")
+})
+
+test("a note starts without a click and dies away, and a marimba's dies soonest", async () => {
+  const leftAfterHalfASecond = {}
+  for (const Instrument of instruments) {
+    const sound = await record({ plan: "9.0.4", seconds: 5, Instrument }, async () => {
+      await leadIn()
+      await click(".child[data-name=Milo] .handle")
+    })
+
+    const struck = sound.between(1, 1.1)
+    assert.ok(struck.peak() > audible, Instrument)
+    assert.ok(struck.sharpestCorner() < struck.peak() / 10, `the ${Instrument} clicks`)
+    assert.ok(sound.between(4.5, 5).peak() < silent, `the ${Instrument} drones on`)
+    assert.ok(sound.between(2, 2.2).peak() < struck.peak() / 2, `the ${Instrument} doesn't decay`)
+    leftAfterHalfASecond[Instrument] = sound.between(1.5, 1.6).peak() / struck.peak()
+  }
+
+  const { harp, music_box, marimba } = leftAfterHalfASecond
+  assert.ok(marimba < Math.min(harp, music_box) / 1.5, JSON.stringify(leftAfterHalfASecond))
+})
+
+test("five children at the fastest tempo don't clip", async () => {
+  for (const Instrument of instruments) {
+    const plan = "0.4.7.11.2-MP.PT.TJ.JR.TR.RJ"
+    const sound = await record({ plan, seconds: 4, Tempo: 80, Instrument }, async () => {
+      await click("Play")
+      await wait(3.5)
+    })
+
+    assert.ok(audible < sound.peak() && sound.peak() < 1, `${Instrument}: ${sound.peak()}`)
+  }
+})
+
+test("after a phone call, the next bar brings the sound back", async () => {
+  const sound = await record({ plan: "0.4.7-MJ", seconds: 6, Tempo: 30 }, async () => {
+    await click("Play")
+    await wait(0.5)
+    await tab.run(() => booth.interrupt())
+    await wait(5)
+  })
+
+  // The tape stands still for the call, and the first bar has died away by now.
+  assert.ok(sound.between(4.5, 5).peak() > audible)
 })
