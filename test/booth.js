@@ -59,6 +59,9 @@
     // Suspends the sound, as a phone does for a call.
     interrupt() { state = "suspended" },
 
+    // Jumps the page's clock while the tape stands still, as a laptop's sleep does.
+    oversleep(seconds) { nowMs += seconds * 1000 },
+
     // Plays the tape out with the page standing still, and returns each ear's samples in base64.
     async finish() {
       if (state !== "running") throw new Error("the page's sound is suspended")

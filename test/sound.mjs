@@ -174,3 +174,17 @@ test("after a phone call, the next bar brings the sound back", async () => {
   // The tape stands still for the call, and the first bar has died away by now.
   assert.ok(sound.between(4.5, 5).peak() > audible)
 })
+
+test("after a laptop's sleep, the music goes on with the next bar and doesn't rush", async () => {
+  const sound = await record({ plan: "0.4.7.11.2-MJ", seconds: 6, Tempo: 20 }, async () => {
+    await click("Play")
+    await wait(2.08)
+    await tab.run(() => booth.oversleep(60))
+    await wait(3)
+  })
+
+  // Milo takes off on waking, and is in the air for 0.9 s.
+  const tune = "A♭3 E4 G4 B4 D5 B4 G4 E4".split(" ")
+  const heard = tune.map((_, beat) => sound.keyStruckAt(3 + (beat * 3) / 8, keyNamed("G3")))
+  assert.deepEqual(heard.map(keyName), tune)
+})

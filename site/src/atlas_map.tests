@@ -105,3 +105,17 @@ test "every shape's heading reads as that shape" {
     expect chord_under(chart.label(spelling.shape), names.pitch_name(spelling.root)) == pitches
   }
 }
+
+test "a button's tint and tip go with its chord, and a row's picture with its shape" {
+  tab = open_atlas([0, 4, 7])
+  for count in 0..=5 {
+    expect Set.of(tab.texts(css(".away-{count}"))) == Set.of(["{count}"])
+  }
+
+  expect tab.attribute("A minor: 3 leaps", "data-tip") == "A minor"
+
+  // A sus4 chord's corners are at twelve, five and seven o'clock.
+  points = tab.attribute(css("tbody tr:nth-child(3) polygon"), "points") else ""
+  expect points.replace(",", "").words().list().map(word => word.to_float()?.round())
+    == [0.0, -11.0, 5.0, 9.0, -5.0, 9.0]
+}

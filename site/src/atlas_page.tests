@@ -145,3 +145,21 @@ test "a route marks the leap that was made last, and leaves the journey's dots a
   expect tab.texts(css(".leap-line[aria-current] .makes")) == ["D major"]
   expect tab.count(css(".visited")) == 2
 }
+
+test "a route's leap can be pressed, to see it made" {
+  tab = open_c_major_atlas()
+  tab.click("D major: 4 leaps")
+  tab.click("Pause")
+  tab.click(css(".route li:last-child button"))
+  wait(1s)
+  expect chord_shown(tab) == "D major" and tab.is_visible("Leap 4 of 4")
+}
+
+test "a tour ends the route, even if it's the tour that was already planned" {
+  tab = open_tab("/")
+  tab.click("Atlas")
+  tab.click("A minor 7: 1 leap")
+  tab.click("Tours")
+  tab.click(css("[role=menuitem]", showing: "Falling thirds"))
+  expect tab.is_visible("24 leaps through 24 different chords") and leap_lines(tab) == []
+}

@@ -29,3 +29,10 @@ test "for someone who wants less motion, a leaper waits and then is simply there
   expect drawn_at(tab, "Milo") == "rotate(240.0) translate(0 -186.0)"
     and chord_shown(tab) == "E G A♭"
 }
+
+test "a child, their corner of the chord and their pitch's name are all in one direction" {
+  tab = open_tab("/?plan=2.4.7")
+  expect drawn_at(tab, "Milo") == "rotate(60.0) translate(0 -186.0)"
+  expect tab.attribute(css(".corner.child-0"), "transform") == "rotate(60)"
+  expect tab.attribute(css(".pitch", text: "D"), "transform") == "translate(146.4 -84.5)"
+}

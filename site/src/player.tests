@@ -89,3 +89,38 @@ test "the chime is on the pitch that the leaper lands on" {
   chimes = Speaker.play.calls[0].args.notes.filter(note => note.voice == :chime)
   expect chimes.map(note => arpeggio.pitch_of(note.key)) == [8]
 }
+
+test "the music keeps its tempo, so the fortieth chord lands on time" {
+  tab = open_tab("/")
+  tab.type("Tempo", "60")
+  expect tab.is_visible("60 chords a minute")
+  tab.click("Play")
+  tab.hide()
+  wait(39950ms)
+  expect tab.is_visible("Leap 15 of 24")
+  wait(100ms)
+  expect tab.is_visible("Leap 16 of 24")
+}
+
+test "a change of arpeggio or instrument is heard from the next bar" {
+  tab = open_tab("/?plan=0.4.7-MJ.MJ")
+  tab.type("Tempo", "30")
+  tab.click("Play")
+  wait(2100ms)
+  tab.type("Arpeggio", "Rising")
+  tab.type("Instrument", "Music box")
+  wait(2s)
+  lead = Speaker.play.calls[2].args.notes.filter(note => note.voice == :lead(:music_box))
+  expect lead.map(note => note.key) == [60, 64, 67, 72, 64, 67, 72, 76]
+}
+
+test "going to another stop in mid-air calls off the leap and its chord" {
+  tab = open_tab("/")
+  tab.click("One leap on")
+  wait(300ms)
+  hushes = Speaker.hush.calls.size
+  tab.type("Place in the trip", "6")
+  wait(5s)
+  expect Speaker.hush.calls.size > hushes and chords_heard() == ["A minor 7", "E♭ major 7"]
+  expect tab.is_visible("Leap 6 of 24")
+}

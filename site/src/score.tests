@@ -11,3 +11,10 @@ test "a bar and a strum sound the chord's pitches and no others" (places: Places
     expect Chord.of(notes.map(note => arpeggio.pitch_of(note.key))) == Chord.of(places)
   }
 }
+
+test "a strum sweeps quickly upward, on the chosen instrument" {
+  notes = strum([0, 4, 7], Style { instrument: :marimba })
+  expect notes.map(note => (Int(note.key), note.delay.ms()))
+    == [(60, 0), (64, 35), (67, 70), (72, 105), (76, 140)]
+  expect notes.all(note => note.voice == :lead(:marimba))
+}

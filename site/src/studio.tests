@@ -98,3 +98,13 @@ test "a leap can be removed in a later round" {
   tab.click("Remove leap 1, Rosa over Juno")
   expect tab.texts(css(".who")) == ["Pip over Milo", "Juno over Rosa", "Milo over Pip"]
 }
+
+test "every kind of change to the plan starts the journey again" {
+  tab = open_tab("/?plan=0.4.7.11-MJ.PM.JP")
+  for button in ["One more", "Remove leap 1, Milo over Juno", "Undo", "Redo", "One fewer"] {
+    tab.type("Place in the trip", "3")
+    expect not tab.is_visible("At the start")
+    tab.click(button)
+    expect tab.is_visible("At the start")
+  }
+}
