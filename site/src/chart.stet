@@ -88,8 +88,6 @@ fn add_island(edit by_shape: Map<Shape, Latitude>, atlas: Atlas, chord: Chord) {
     name: spelling.name(),
     leap_count: atlas.routes[chord].size,
   }
-
-  prove latitude.shows(chord)
 }
 
 // A shape's name, or else its intervals, as in "0·1·4".

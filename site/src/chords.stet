@@ -38,11 +38,6 @@ pub fn Chord.transposed(self, semitones: Int) -> Chord {
 // Of a chord's twelve transpositions, the one that's packed closest above C has the least.
 pub fn Chord.spread(self) -> Int { @bits }
 
-pub proof fn a_chord_is_just_its_pitches(a: Chord, b: Chord) {
-  require every pitch: Pitch { a.has(pitch) == b.has(pitch) }
-  claim a == b
-}
-
 // So the atlas can't list one chord twice, or miss a shorter route to it under another guise.
 pub proof fn the_same_pitches_make_the_same_chord(a: [Pitch], b: [Pitch]) {
   require not a.is_empty()

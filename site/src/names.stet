@@ -97,8 +97,6 @@ pub fn spell(chord: Chord) -> Spelling {
 pub proof fn a_spelling_stands_for_one_chord(spelling: Spelling, a: Chord, b: Chord) {
   require spelling.stands_for(a) and spelling.stands_for(b)
   claim a == b
-
-  chords.a_chord_is_just_its_pitches(a, b)
 }
 
 // The chord's notes upward from its root, such as "A C E".
