@@ -11,12 +11,14 @@ It's written in Stet, whose pages are experimental. It has only been tried in Ch
 
     stet run --watch    # serves it at http://127.0.0.1:8080, and needs Node 22.15 or later
     stet prove          # proves the claims
-    stet test           # runs the tests, some of them in Chromium
+    stet test           # runs the tests, some of them in Chromium. With --scripts, it checks the sound too
     stet release        # writes the site to site/dist
 
 ## Its rules
 
-These are proved, for every start of three to five children.
+### What's proved
+
+These hold for every start of three to five children.
 
 | Rule | In site/src |
 |-|-|
@@ -24,11 +26,28 @@ These are proved, for every start of three to five children.
 | Making the same leap twice puts everyone back, and so restores the chord. | leaps.stet |
 | The atlas has every chord that can be reached, and no others. | atlas.stet |
 | The route to a chord really ends on it, and no series of leaps gets there sooner. | atlas.stet, search.stet |
+| The map has each of those chords once, and no others. Its number is the fewest leaps to it, which is how many its route has. | chart.stet |
+| Each chord on the map is its row's intervals, counted up from its column's root. | chart.stet, names.stet |
+| Making the atlas and its map always ends, and never panics. | atlas.stet, chart.stet |
 | Each stop of a journey or a route is one leap on from the stop before. | trips.stet |
 | A journey repeats its order, always comes home, and ends with the first round that does. | trips.stet, rounds.stet |
-| A chord's arpeggio has each of its pitches, and no others. | arpeggio.stet |
+| An arpeggio, a whole bar with its bass and chime, and a strum each have all of their chord's pitches, and no others. | arpeggio.stet, score.stet |
+| Moving a child's start, or a leap in the order, changes nothing else. A newcomer gets a free pitch, and a child who leaves takes away just the leaps that they were in. | plan.stet |
+| Reading a link's plan never panics, whatever is in it. | links.stet |
 
-The rest is only tested: laying the atlas out as a map, naming chords, the bass and the chime, editing a plan, links, timing, and all that's drawn. Page tests read back the globe, the ribbon, the lists and the map, and listen to the notes that go to the speaker. The synthesizer is run in Chromium, but no test hears what comes out of it.
+### Where the proofs stop
+
+The proofs are about values, and don't cover running out of memory or time. Unless the table says otherwise, they're about calls that return. These are only tested:
+
+- **What's drawn.** Page tests read back the globe, the ribbon and the lists. For several starts, they read every cell of the map by its headings, and compare it with a plain search of their own. The order of the map's rows and its arrow keys are tested by example.
+- **Which chord is shown and played, and when.** session.tests takes random steps on the page and on a plain model, and compares the two after each. Tests by example cover the tempo, Pause, Undo and dragging.
+- **Names.** musician.tests is a chord book, spelled by letter. Read by that book, each of the 4,095 chords' names gives back just its pitches. A new title needs a line there.
+- **The sound.** The proofs end at the list of notes. test/sound.mjs plays the built page in Chromium, records its output, and measures each instrument's tuning, the arpeggio's notes and timing, the bass, the chime, the fade on Pause, clipping, and going on after a phone call or a laptop's sleep. The recording is made by an offline context on a simulated clock, so a real device's delays and its rules on autoplay aren't tried. No test can say whether it sounds good.
+- **Links and edits.** That a link reads back as its plan, that adding or removing a leap does just that, and that the search for a newcomer's pitch ends.
+
+### What's checked as it runs
+
+A plan has three to five children and up to twelve leaps, each between two of its own children. That's part of its type, so code that made any other plan would panic. The buttons don't offer one, and a link that asks for one is refused.
 
 ## Where the brief was silent
 
@@ -40,7 +59,7 @@ The rest is only tested: laying the atlas out as a map, naming chords, the bass 
 
 ## The code
 
-The files above have no page in them, and nor do chords, names, plan, links, tours, chart, score and stage. The state is in studio.stet (the plan), player.stet (the place in the trip) and grip.stet (a drag). synth.stet makes the sound, behind the port in speaker.stet, and app.stet puts the views together.
+The files in the table have no page in them, and nor do chords, tours and stage. The state is in studio.stet (the plan), player.stet (the place in the trip) and grip.stet (a drag). synth.stet makes the sound, behind the port in speaker.stet, and app.stet puts the views together.
 
 The page uses Stet's look, icons, data_table, sortable, undo, tabs, menus, dialog, toasts, tooltips and shortcuts. It leaves out these parts:
 - extra/sortable/dragging, for the children. It has a finger rest before it lifts something, and here a child should follow at once.
