@@ -29,6 +29,20 @@
     return tape
   }
 
+  // A browser works on each tone from when it's made until it stops, whether or not it's heard.
+  const stopTimes = new Map()
+  const { start, stop } = AudioScheduledSourceNode.prototype
+  Object.assign(AudioScheduledSourceNode.prototype, {
+    start(time) {
+      stopTimes.set(this, Infinity)
+      start.call(this, time)
+    },
+    stop(time = 0) {
+      if (stopTimes.get(this) > tape.currentTime) stopTimes.set(this, time)
+      stop.call(this, time)
+    },
+  })
+
   window.booth = {
     async load(seconds) {
       tape = new OfflineAudioContext(2, seconds * sampleRate, sampleRate)
@@ -55,6 +69,8 @@
 
       await settle()
     },
+
+    tonesAtWork: () => [...stopTimes.values()].filter(time => time > tape.currentTime).length,
 
     // Suspends the sound, as a phone does for a call.
     interrupt() { state = "suspended" },

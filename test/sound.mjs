@@ -31,17 +31,19 @@ async function click(target) {
   await wait(0)
 }
 
+function set(label, value) {
+  return tab.run((label, value) => {
+    const control = document.querySelector(`[aria-label="${label}"]`)
+    control.value = value
+    for (const type of ["input", "change"]) control.dispatchEvent(new Event(type, { bubbles: true }))
+  }, label, value)
+}
+
 // Opens a plan, sets the controls that have these labels, and records what the steps play.
 async function record({ plan, seconds, ...controls }, steps) {
   await tab.visit(`${site.address}/?plan=${plan}`)
-  await tab.run(async (seconds, controls) => {
-    await booth.load(seconds)
-    for (const [label, value] of Object.entries(controls)) {
-      const control = document.querySelector(`[aria-label="${label}"]`)
-      control.value = value
-      for (const type of ["input", "change"]) control.dispatchEvent(new Event(type, { bubbles: true }))
-    }
-  }, seconds, controls)
+  await tab.run(seconds => booth.load(seconds), seconds)
+  for (const [label, value] of Object.entries(controls)) await set(label, value)
 
   await steps()
   const ears = await tab.run(() => booth.finish())
@@ -187,4 +189,23 @@ test("after a laptop's sleep, the music goes on with the next bar and doesn't ru
   const tune = "A♭3 E4 G4 B4 D5 B4 G4 E4".split(" ")
   const heard = tune.map((_, beat) => sound.keyStruckAt(3 + (beat * 3) / 8, keyNamed("G3")))
   assert.deepEqual(heard.map(keyName), tune)
+})
+
+const longJourney = "0.2.4.7.9-MR.MT.RJ.JP.PT.TM.TP"
+const tonesAtWork = () => tab.run(() => booth.tonesAtWork())
+
+// The fastest music keeps about 150 tones at work. A desktop's Chromium falls behind at about 1,000.
+const mostTones = 300
+
+test("sliding along the ribbon doesn't overwork the browser", async () => {
+  await record({ plan: longJourney, seconds: 1.5 }, async () => {
+    await click("Play")
+    for (let stop = 1; stop <= 60; stop++) {
+      await set("Place in the trip", stop)
+      await wait(0.016)
+    }
+
+    const tones = await tonesAtWork()
+    assert.ok(0 < tones && tones <= mostTones, `${tones} tones are at work`)
+  })
 })
