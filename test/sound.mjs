@@ -209,3 +209,46 @@ test("sliding along the ribbon doesn't overwork the browser", async () => {
     assert.ok(0 < tones && tones <= mostTones, `${tones} tones are at work`)
   })
 })
+
+// The ways of making sound that someone can repeat quickly. Each is told how many came before it.
+const gestures = {
+  "sliding along the ribbon": count => set("Place in the trip", count + 1),
+  "changing a start": count => set("Milo starts on", (count + 1) % 12),
+  "leaping on": () => click("One leap on"),
+  "going back to the start": () => click("Back to the start"),
+  "playing and pausing": () => click(".play"),
+  "pressing a listed leap": () => click(".leap-line"),
+}
+
+// About as fast as a held key repeats.
+async function repeat(gesture, times) {
+  for (let count = 0; count < times; count++) {
+    await gesture(count)
+    await wait(0.032)
+  }
+}
+
+test("however sound is made, the work stays small, and Pause ends it", async () => {
+  const faults = []
+  for (const [name, gesture] of Object.entries(gestures)) {
+    for (const isPlaying of [false, true]) {
+      await record({ plan: longJourney, seconds: 2 }, async () => {
+        if (isPlaying) await click("Play")
+        await repeat(gesture, 30)
+        const busy = await tonesAtWork()
+        await click(".play")
+        if (await tab.run(() => document.querySelector(".play").textContent) === "Pause") {
+          await click("Pause")
+        }
+
+        await wait(0.5)
+        const left = await tonesAtWork()
+        if (busy === 0 || busy > mostTones || left > 0) {
+          faults.push(`${name}${isPlaying ? " in play" : ""}: ${busy} tones, and ${left} after Pause`)
+        }
+      })
+    }
+  }
+
+  assert.ok(faults.length === 0, faults.join("; "))
+})
