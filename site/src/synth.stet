@@ -29,6 +29,15 @@ data Wiring { context: AudioContext, hall: GainNode, fader: GainNode }
 // A browser allows sound only after a click or a key press, so the first note does the wiring.
 var wiring: Wiring? = none
 
+// A note begins this many seconds after it's due, so that the audio thread has it in time.
+const head_start = 0.02
+
+// A browser works on a tone until it's stopped, even if it can't be heard. So a hush has to find
+// the ones that haven't ended.
+data Tone { oscillator: OscillatorNode, start: F64, end: F64 }
+
+var tones: List<Tone> = []
+
 pub data Synth {}
 
 pub Synth is Speaker {
@@ -42,15 +51,23 @@ fn schedule(notes: [Note]) {
   Wiring { context, fader, .. } = @wiring else return
   if context.state != :running { wake(context) }
 
-  now = context.current_time + 0.02
+  now = context.current_time
+  @tones.retain(tone => tone.end > now)
   for note in notes {
-    strike(context, fader, note, now + note.delay.float_seconds())
+    strike(context, fader, note, now + head_start + note.delay.float_seconds())
   }
 }
 
 fn fade_out() {
   Wiring { context, hall, fader } = @wiring else return
-  fader.gain.set_target_at_time(0.0, context.current_time, 0.04)
+  now = context.current_time
+  fader.gain.set_target_at_time(0.0, now, 0.04)
+  faded = now + 0.3
+  for tone in @tones {
+    tone.oscillator.stop(if tone.start > now + head_start { now } else { min(tone.end, faded) })
+  }
+
+  @tones = []
   @wiring = Wiring { context, hall, fader: fader_into(context, hall) }
 }
 
@@ -109,14 +126,16 @@ fn strike(context: BaseAudioContext, output: GainNode, note: Note, start: F64) {
   panner.connect(output)
 
   for partial in partials(note.voice) {
-    tone = OscillatorNode(context, frequency: frequency(note.key) * partial.multiple)
+    end = start + partial.seconds
+    oscillator = OscillatorNode(context, frequency: frequency(note.key) * partial.multiple)
     envelope = GainNode(context, gain: 0.0)
     envelope.gain.set_value_at_time(0.0, start)
     envelope.gain.linear_ramp_to_value_at_time(partial.level, start + 0.006)
-    envelope.gain.exponential_ramp_to_value_at_time(0.0002, start + partial.seconds)
-    tone.connect(envelope)
+    envelope.gain.exponential_ramp_to_value_at_time(0.0002, end)
+    oscillator.connect(envelope)
     envelope.connect(panner)
-    tone.start(start)
-    tone.stop(start + partial.seconds)
+    oscillator.start(start)
+    oscillator.stop(end)
+    @tones.push(Tone { oscillator, start, end })
   }
 }
