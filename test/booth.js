@@ -23,6 +23,7 @@
 
   // Notes are heard only while the context is running. Like a phone's, it has to be resumed first.
   let state = "suspended"
+  let refusal = null
   const roll = () => OfflineAudioContext.prototype.resume.call(tape)
 
   window.AudioContext = function () {
@@ -47,7 +48,11 @@
     async load(seconds) {
       tape = new OfflineAudioContext(2, seconds * sampleRate, sampleRate)
       Object.defineProperty(tape, "state", { get: () => state })
-      tape.resume = async () => { state = "running" }
+      tape.resume = async () => {
+        if (refusal) return refusal()
+        state = "running"
+      }
+
       const stopped = tape.suspend(0)
       rendered = tape.startRendering()
       await stopped
@@ -74,6 +79,21 @@
 
     // Suspends the sound, as a phone does for a call.
     interrupt() { state = "suspended" },
+
+    // Keeps the sound suspended until `allow`. The page's requests to resume either fail, as they do
+    // during a call, or get no answer, as before a browser's rules on autoplay have been met.
+    withhold(how) {
+      state = "suspended"
+      refusal = {
+        failing: () => Promise.reject(new DOMException("interrupted", "InvalidStateError")),
+        unanswered: () => new Promise(() => {}),
+      }[how]
+    },
+
+    allow() {
+      state = "running"
+      refusal = null
+    },
 
     // Jumps the page's clock while the tape stands still, as a laptop's sleep does.
     oversleep(seconds) { nowMs += seconds * 1000 },

@@ -177,6 +177,20 @@ test("after a phone call, the next bar brings the sound back", async () => {
   assert.ok(sound.between(4.5, 5).peak() > audible)
 })
 
+test("the bars that were missed in a long call aren't all played when it ends", async () => {
+  const sound = await record({ plan: "0.4.7-MJ", seconds: 8, Tempo: 60 }, async () => {
+    await click("Play")
+    await wait(3.2)
+    await tab.run(() => booth.withhold("failing"))
+    await wait(20)
+    await tab.run(() => booth.allow())
+    await wait(3)
+  })
+
+  const [before, since] = [sound.between(0, 3.2).peak(), sound.between(3.2, 6).peak()]
+  assert.ok(audible < since && since < 1.5 * before, `the peak went from ${before} to ${since}`)
+})
+
 test("after a laptop's sleep, the music goes on with the next bar and doesn't rush", async () => {
   const sound = await record({ plan: "0.4.7.11.2-MJ", seconds: 6, Tempo: 20 }, async () => {
     await click("Play")
