@@ -266,3 +266,21 @@ test("however sound is made, the work stays small, and Pause ends it", async () 
 
   assert.ok(faults.length === 0, faults.join("; "))
 })
+
+test("whatever is asked for while sound is withheld, it comes back no louder", async () => {
+  const all = { ...gestures, "pressing a child": () => click(".child[data-name=Milo] .handle") }
+  const faults = []
+  for (const [name, gesture] of Object.entries(all)) {
+    const sound = await record({ plan: longJourney, seconds: 1.5 }, async () => {
+      await tab.run(() => booth.withhold("unanswered"))
+      await repeat(gesture, 61)
+      await tab.run(() => booth.allow())
+    })
+
+    // Ordinary music peaks at about 0.45.
+    const peak = sound.peak()
+    if (peak < audible || peak > 0.6) faults.push(`${name}: ${peak.toFixed(2)}`)
+  }
+
+  assert.ok(faults.length === 0, faults.join("; "))
+})
