@@ -48,9 +48,14 @@ pub Synth is Speaker {
 
 fn schedule(notes: [Note]) {
   if @wiring is none and window.supports("AudioContext") { @wiring = wire(AudioContext()) }
-  Wiring { context, fader, .. } = @wiring else return
-  if context.state != :running { wake(context) }
 
+  // Until the context runs, its clock stands still, so these notes would land on top of the last.
+  if @wiring is some(wiring) and wiring.context.state != :running {
+    fade_out()
+    wake(wiring.context)
+  }
+
+  Wiring { context, fader, .. } = @wiring else return
   now = context.current_time
   @tones.retain(tone => tone.end > now)
   for note in notes {
@@ -62,7 +67,9 @@ fn fade_out() {
   Wiring { context, hall, fader } = @wiring else return
   now = context.current_time
   fader.gain.set_target_at_time(0.0, now, 0.04)
-  faded = now + 0.3
+
+  // If the context isn't running, there's nothing to fade, and it would all be heard later.
+  faded = if context.state == :running { now + 0.3 } else { now }
   for tone in @tones {
     tone.oscillator.stop(if tone.start > now + head_start { now } else { min(tone.end, faded) })
   }
@@ -71,11 +78,12 @@ fn fade_out() {
   @wiring = Wiring { context, hall, fader: fader_into(context, hall) }
 }
 
-// A phone suspends the sound for a call. If it can't be resumed yet, the next bar tries again.
+// A phone suspends the sound for a call. If it can't be resumed yet, these notes are dropped, and
+// the next bar tries again.
 action wake(context: AudioContext) {
   overlap if running
 
-  await context.resume() catch _ { return }
+  await context.resume() catch _ { fade_out() }
 }
 
 fn wire(context: AudioContext) -> Wiring {
