@@ -1,4 +1,4 @@
-import test_tabs { open_tab, role, wait }
+import test_tabs { BrowserTab, open_tab, role, wait }
 import ./helpers { Listener, chord_shown }
 import ./speaker { Speaker }
 
@@ -32,4 +32,17 @@ test "the help opens and closes" {
   expect tab.has_text(role(:dialog), "A leap is a mirror.")
   tab.click("Close")
   expect tab.count(role(:dialog)) == 0
+}
+
+fn hold(tab: BrowserTab, key: Str, repeats: Int) {
+  tab.key_down(key)
+  for _ in 0..repeats { tab.key_repeat(key) }
+  tab.key_up(key)
+}
+
+test "holding S makes one surprise, so Undo brings back the player's own plan" {
+  tab = open_tab("/?plan=9.0.4-JP.MJ")
+  hold(tab, "s", 5)
+  tab.click("Undo")
+  expect tab.address() == "/?plan=9.0.4-JP.MJ"
 }
