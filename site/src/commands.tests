@@ -1,4 +1,4 @@
-import test_tabs { BrowserTab, open_tab, role, wait }
+import test_tabs { BrowserTab, css, open_tab, role, wait }
 import ./helpers { Listener, chord_shown }
 import ./speaker { Speaker }
 
@@ -45,4 +45,35 @@ test "holding S makes one surprise, so Undo brings back the player's own plan" {
   hold(tab, "s", 5)
   tab.click("Undo")
   expect tab.address() == "/?plan=9.0.4-JP.MJ"
+}
+
+test "no held key makes more than one change to undo, or flicks between Play and Pause" {
+  keys = each(all.map(command => Text(command.keys)) + ["space"]).replace("mod", "ctrl")
+  tab = open_tab("/?plan=9.0.4-JP.MJ")
+  for key in keys.split('+') { tab.key_down(key) }
+  button = tab.texts(css(".play"))
+  for _ in 0..3 {
+    tab.key_repeat(keys.cut_last('+').1 else keys)
+    expect tab.texts(css(".play")) == button
+  }
+
+  for key in keys.split('+') { tab.key_up(key) }
+  tab.press("escape")
+  tab.press("ctrl+z")
+  expect tab.address() == "/?plan=9.0.4-JP.MJ"
+}
+
+test "a held key goes on through the trip, or through the changes" {
+  tab = open_tab("/")
+  hold(tab, ".", 4)
+  wait(1s)
+  hold(tab, ",", 2)
+  expect tab.is_visible("Leap 2 of 24")
+  for _ in 0..3 { tab.click("Add Milo over Juno") }
+  tab.key_down("ctrl")
+  hold(tab, "z", 2)
+  expect tab.is_disabled("Undo")
+  tab.key_down("shift")
+  hold(tab, "z", 2)
+  expect tab.is_disabled("Redo")
 }
