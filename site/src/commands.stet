@@ -5,7 +5,17 @@ import ./help
 import ./player
 import ./studio
 
-pub type Action = play | forward | back | rewind | surprise | undo | redo | help
+// A held key repeats only the actions that take one step along something.
+pub table Action | repeats: Bool {
+  play           | false
+  forward        | true
+  back           | true
+  rewind         | false
+  surprise       | false
+  undo           | true
+  redo           | true
+  help           | false
+}
 
 pub const all: List<Command<Action>> = [
   Command { id: :play, label: "Play or pause", keys: "p" },
@@ -28,7 +38,7 @@ pub fn press(event: KeyEvent) {
     event.prevent_default()
     if not event.repeat { player.toggle() }
   } else if @listener.press(event, all) is some(chosen) {
-    run(chosen)
+    if chosen.repeats or not event.repeat { run(chosen) }
   }
 }
 
