@@ -81,3 +81,12 @@ test "a held child who's sent home by another finger is let go" {
   tab.finger_up()
   expect chord_shown(tab) == "C major" and tab.count(css(".holding")) == 0
 }
+
+test "a click that slips a little doesn't move a child who stands at the edge of a crowd" {
+  tab = open_tab("/?plan=0.0.0.0.0-MJ")
+  tab.point_at(css(".globe"), -60.0, -207.0)
+  tab.pointer_down()
+  tab.point_at(css(".globe"), -59.0, -207.0)
+  tab.pointer_up()
+  expect tab.value("Milo starts on") == "0" and chords_heard() == ["C unison"]
+}
