@@ -1,14 +1,16 @@
 import test_tabs { BrowserTab, css, open_tab, wait }
-import ./helpers { Listener, chord_shown, chords_heard }
+import ./helpers { Listener, chord_shown, chords_heard, drawn_at }
 import ./speaker { Speaker }
 import ./stage
 
 with test_tabs, Speaker = Listener {}
 
-fn point_at_pitch(tab: BrowserTab, pitch: Pitch) {
-  point = stage.point_at(stage.angle_of(pitch), 215.0)
+fn point_at_angle(tab: BrowserTab, angle: F64) {
+  point = stage.point_at(angle, 215.0)
   tab.point_at(css(".globe"), point.x, point.y)
 }
+
+fn point_at_pitch(tab: BrowserTab, pitch: Pitch) { point_at_angle(tab, stage.angle_of(pitch)) }
 
 fn carry(tab: BrowserTab, from: Pitch, to: Pitch) {
   point_at_pitch(tab, from)
@@ -89,4 +91,26 @@ test "a click that slips a little doesn't move a child who stands at the edge of
   tab.point_at(css(".globe"), -59.0, -207.0)
   tab.pointer_up()
   expect tab.value("Milo starts on") == "0" and chords_heard() == ["C unison"]
+}
+
+test "wherever a child is drawn, a click that slips only sounds their note" {
+  set_time_limit(120s)
+  (start, flown) =
+    each(("0.4.7", 0ms), ("0.4.7", 300ms), ("0.4.7", 600ms), ("6.6.6.6", 0ms), ("0.0.0.0.0", 0ms))
+  tab = open_tab("/?plan={start}-MJ")
+  tab.click("One leap on")
+  wait(flown)
+  for name in ["Milo", "Juno", "Pip", "Rosa", "Theo"][..start.split('.').list().size] {
+    drawn = (drawn_at(tab, name) else "").cut('(').1 else ""
+    angle = drawn.cut(')').0.to_float() else panic("a child is drawn at an angle")
+    for (pressed, released) in [(-4.0, -5.0), (0.0, 1.0), (4.0, 5.0)] {
+      heard = chords_heard().size
+      point_at_angle(tab, angle + pressed)
+      tab.pointer_down()
+      point_at_angle(tab, angle + released)
+      tab.pointer_up()
+      expect tab.is_disabled("Undo") and chords_heard().size == heard + 1
+      expect chords_heard()[heard].ends_with("unison")
+    }
+  }
 }
