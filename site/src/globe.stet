@@ -46,7 +46,7 @@ fn follow_pointer(event: PointerEvent) {
     y: (event.y / event.height - 0.5) * width,
   }
 
-  if stage.pitch_toward(point) is some(pitch) { grip.move_to(pitch, event.id) }
+  if stage.pitch_toward(point) is some(pitch) { grip.move_to(pitch, event) }
 }
 
 fn description(places: Places) -> Text {
@@ -104,7 +104,7 @@ view Standing(child: Child, pose: Pose) {
     class="child"
     data-name={names.child_name(child)}
     transform="rotate({(pose.angle + pose.aside).to_fixed(1)}) translate(0 {(-globe_radius - pose.height).to_fixed(1)})"
-    on.pointerdown={if event.button == 0 { grip.press(child, event.id) }}
+    on.pointerdown={if event.button == 0 { grip.press(child, event) }}
     // With this, the moves keep coming when the pointer leaves the globe.
     on.pointermove={}
   >

@@ -5,11 +5,17 @@ import ./plan { Plan }
 import ./player
 import ./studio
 
-// A press on a child becomes a drag, with a draft of the plan, once it reaches another pitch.
+// A click may slip by this many pixels. A child who's in a crowd or in the air can be over another
+// pitch than their own, so the pitch alone doesn't tell a click from a drag.
+const slip = 10.0
+
+// A press on a child becomes a drag, with a draft of the plan, once it has gone further than a
+// slip and is at another pitch.
 data Hold {
   child: Child,
   pitch: Pitch,
   pointer: Int,
+  pressed_at: (F64, F64),
   draft: Plan? = none,
   was_playing: Bool = false,
 }
@@ -19,13 +25,18 @@ var hold: Hold? = none
 pub live is_holding = @hold is not none
 pub live draft = @hold?.draft
 
-pub fn press(child: Child, pointer: Int) {
-  if @hold is none { @hold = Hold { child, pitch: player.places[child], pointer } }
+pub fn press(child: Child, event: PointerEvent) {
+  if @hold is not none { return }
+  pressed_at = (event.client_x, event.client_y)
+  @hold = Hold { child, pitch: player.places[child], pointer: event.id, pressed_at }
 }
 
-pub fn move_to(pitch: Pitch, pointer: Int) {
+pub fn move_to(pitch: Pitch, event: PointerEvent) {
   held = copy @hold else return
-  if pointer != held.pointer or pitch == held.pitch { return }
+  if event.id != held.pointer or pitch == held.pitch { return }
+
+  (x, y) = held.pressed_at
+  if held.draft is none and (event.client_x - x).hypot(event.client_y - y) <= slip { return }
 
   moved = (held.draft else studio.plan).with_start(held.child, pitch)
   @hold = Hold { ..held, pitch, draft: moved, was_playing: held.was_playing or player.is_playing }
