@@ -26,8 +26,10 @@ task explain_a_bad_link {
 pub action copy_link() {
   skip if running
 
+  // The address can lag behind a burst of changes, so the link isn't read from there.
   remember()
-  if await Clipboard.write(window.location.href) {
+  link = "{window.origin}{window.location.pathname}?plan={links.write(studio.plan)}"
+  if await Clipboard.write(link) {
     toasts.show("Copied a link to this journey.", kind: :success)
   } else {
     toasts.show("This browser wouldn't copy the link. It's in the address bar.", kind: :warning)
