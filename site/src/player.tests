@@ -124,3 +124,15 @@ test "going to another stop in mid-air calls off the leap and its chord" {
   expect Speaker.hush.calls.size > hushes and chords_heard() == ["A minor 7", "E♭ major 7"]
   expect tab.is_visible("Leap 6 of 24")
 }
+
+test "a route's chord is heard when its last leap is hurried" {
+  tab = open_tab("/")
+  tab.click("Atlas")
+  tab.click("A minor 7: 1 leap")
+  wait(1300ms)
+  (hushes, batches) = (Speaker.hush.calls.size, chords_heard().size)
+  tab.click("One leap on")
+  wait(5s)
+  expect chord_shown(tab) == "A minor 7"
+  expect Speaker.hush.calls.size == hushes or chords_heard()[batches..] == ["A minor 7"]
+}
