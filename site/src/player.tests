@@ -136,3 +136,22 @@ test "a route's chord is heard when its last leap is hurried" {
   expect chord_shown(tab) == "A minor 7"
   expect Speaker.hush.calls.size == hushes or chords_heard()[batches..] == ["A minor 7"]
 }
+
+test "whichever control moves the children, and whenever, they're heard where they end up" {
+  tab = open_tab("/?plan=0.4.7-MP.PM")
+  tab.set_frame_rate(2)
+  tab.type("Tempo", "60")
+  if each(true, false) {
+    tab.click("Atlas")
+    tab.click("E minor 7, no 5: 1 leap")
+  } else {
+    tab.click("Play")
+  }
+
+  // Each leap is in the air for the last 450 ms of its second.
+  wait(each(800ms, 1200ms, 1800ms))
+  (before, batches) = (chord_shown(tab), chords_heard().size)
+  tab.press(each(".", ",", "0", "p"))
+  wait(500ms)
+  expect chord_shown(tab) == before or chords_heard()[batches..].has(chord_shown(tab))
+}
