@@ -87,17 +87,18 @@ pub fn show_leap(index: Int) {
 
 pub fn step_back() { go_to(max(@position - 1, 0)) }
 
-// Makes one leap, and stops there. A leap that's still in the air lands first.
+// Makes one leap, and stops there. A leap that's still in the air lands first, and if that was the
+// last, its chord is strummed.
 pub fn step() {
   if @flight_progress is not none { land() }
   pause()
-  hop()
+  if @coming is none { strum(@places) } else { hop() }
 }
 
 action hop() {
   restart if running
 
-  if @coming is not none { _ = await leap_and_land(Clock.monotonic() + @flight_time) }
+  _ = await leap_and_land(Clock.monotonic() + @flight_time)
 }
 
 // A child takes off near the end of each bar, so as to land on the first beat of the next.
