@@ -108,3 +108,20 @@ test "every kind of change to the plan starts the journey again" {
     expect tab.is_visible("At the start")
   }
 }
+
+test "a double click on a round's first leap makes that leap" {
+  tab = open_tab("/")
+  tab.type("Place in the trip", "10")
+  tab.double_click(css(".who", text: "Rosa over Juno"))
+  wait(1s)
+  expect tab.is_visible("Leap 9 of 24")
+}
+
+test "a leap that's added while the music plays is made at once, and the music goes on" {
+  tab = open_tab("/?plan=0.4.7-MJ")
+  tab.type("Tempo", "16")
+  tab.click("Play")
+  tab.click("Add Pip over Juno")
+  wait(1s)
+  expect chord_shown(tab) == "C♯ minor" and tab.is_visible("Pause")
+}
