@@ -125,3 +125,20 @@ test "a leap that's added while the music plays is made at once, and the music g
   wait(1s)
   expect chord_shown(tab) == "C♯ minor" and tab.is_visible("Pause")
 }
+
+test "a listed leap that's pressed is made at once, and the list holds still" {
+  tab = open_tab("/")
+  tab.set_frame_rate(2)
+  tab.type("Tempo", "16")
+  tab.type("Place in the trip", each("2", "10", "24"))
+  if each(false, true) { tab.click("Play") }
+
+  (lines, chords, button) = (leap_lines(tab), tab.texts(css(".makes")), tab.texts(css(".play")))
+  for chord in chords {
+    tab.click(css(".makes", text: chord))
+    expect leap_lines(tab) == lines
+    wait(950ms)
+    expect leap_lines(tab) == lines and chord_shown(tab) == chord
+    expect chords_heard().last() == chord and tab.texts(css(".play")) == button
+  }
+}
