@@ -30,8 +30,14 @@ fn rows_of_round(round: Size) -> List<Row> {
 pub view OrderList() {
   live order = studio.plan.order
 
-  // The round of the latest leap, counting from 0.
-  live round = if @order.is_empty() { 0 } else { max(player.position - 1, 0) / @order.size }
+  // The latest leap may still be in the air. It and its round are counted from 0.
+  live latest = if player.flight is not none and player.next_index is some(index) {
+    index
+  } else {
+    max(player.position - 1, 0)
+  }
+
+  live round = if @order.is_empty() { 0 } else { @latest / @order.size }
   live rows = rows_of_round(@round)
 
   <section tabindex="-1">

@@ -77,12 +77,13 @@ pub fn pluck(pitch: Pitch) {
   Speaker.play([Note { key: arpeggio.key_from(60, pitch), voice: :lead(@style.instrument) }])
 }
 
-// Makes one of the trip's leaps, from wherever the children stand before it.
+// Makes one of the trip's leaps at once, from wherever the children stand before it. Any music
+// carries on from there.
 pub fn show_leap(index: Int) {
-  if @is_playing { return play_from(index) }
+  was_playing = @is_playing
   pause()
   @position = index
-  hop()
+  if was_playing { play(leaps_at_once: true) } else { hop() }
 }
 
 pub fn step_back() { go_to(max(@position - 1, 0)) }
@@ -102,12 +103,17 @@ action hop() {
 }
 
 // A child takes off near the end of each bar, so as to land on the first beat of the next.
-action play() {
+action play(leaps_at_once: Bool = false) {
   restart if running
 
-  Speaker.play(score.bar(@places, none, @style, 0s))
-  follow_arpeggio(@style)
-  var downbeat = Clock.monotonic() + @style.bar_length()
+  var downbeat = if leaps_at_once {
+    await leap_and_land(Clock.monotonic() + @flight_time)
+  } else {
+    Speaker.play(score.bar(@places, none, @style, 0s))
+    follow_arpeggio(@style)
+    Clock.monotonic() + @style.bar_length()
+  }
+
   while @coming is not none {
     await sleep(downbeat - @flight_time - Clock.monotonic())
     downbeat = await leap_and_land(downbeat)
