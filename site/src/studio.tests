@@ -161,3 +161,16 @@ test "a leap that's moved past its twin keeps the focus" {
   move_by_keys(tab, 0, 3)
   expect tab.address() == "/?plan=0.4.7-PM.MJ.JP.MJ" and tab.is_focused(handle_of(3))
 }
+
+test "after any series of moves by keyboard, the focus is on the leap that was moved" {
+  set_time_limit(120s)
+  var order: List<Text> = ["MJ", "MJ", "PM", "MJ"]
+  tab = open_tab("/?plan=0.4.7-{order.join(".")}")
+  for from in 0..4 {
+    for to in 0..4 {
+      move_by_keys(tab, from, to)
+      order.insert(to, order.remove(from))
+      expect tab.address() == "/?plan=0.4.7-{order.join(".")}" and tab.is_focused(handle_of(to))
+    }
+  }
+}
