@@ -8,18 +8,39 @@ import ./plan { Plan, longest_order }
 import ./player
 import ./studio
 
-// A leap may be in the order more than once, so a row is known by its leap and by how many like it
-// come earlier.
-data Row { id: (Leap, Int), leap: Leap, place_in_order: Size, place_in_trip: Size, before: Places }
+// A leap may be in the order more than once, so a row is known by its leap and a number.
+data RowId { leap: Leap, number: Int }
+
+data Row { id: RowId, leap: Leap, place_in_order: Size, place_in_trip: Size, before: Places }
+
+// Rows keep their ids through a move, so that the focus stays with a leap that passes its twin.
+var moved_ids: List<RowId> = []
+
+live ids = if @moved_ids.map(id => id.leap) == studio.plan.order {
+  @moved_ids
+} else {
+  numbered(studio.plan.order)
+}
+
+fn numbered(order: [Leap]) -> List<RowId> {
+  List.filled_by(order.size, at => {
+    RowId { leap: order[at], number: order[..at].count(earlier => earlier == order[at]) }
+  })
+}
+
+fn move_leap(move: sortable.Move<RowId>) {
+  @moved_ids = @ids
+  move.apply(edit @moved_ids, id => id)
+  studio.change_to(studio.plan.with_leap_moved(move.from.index, move.to.index))
+}
 
 fn rows_of_round(round: Size) -> List<Row> {
   order = studio.plan.order
   List.filled_by(order.size, at => {
-    leap = order[at]
     place_in_trip = round * order.size + at
     Row {
-      id: (leap, order[..at].count(earlier => earlier == leap)),
-      leap,
+      id: @ids[at],
+      leap: order[at],
       place_in_order: at,
       place_in_trip,
       before: studio.journey.stops[place_in_trip],
@@ -70,7 +91,7 @@ pub view OrderList() {
         name={row => leap_name(row.leap)}
         label="The order of leaps"
         class="order"
-        on.move={studio.change_to(studio.plan.with_leap_moved(value.from.index, value.to.index))}
+        on.move={move_leap(value)}
       >
         view row(row) { <OrderRow row={row}/> }
       </Sortable>
