@@ -163,3 +163,12 @@ test "a tour ends the route, even if it's the tour that was already planned" {
   tab.click(css("[role=menuitem]", showing: "Falling thirds"))
   expect tab.is_visible("24 leaps through 24 different chords") and leap_lines(tab) == []
 }
+
+test "in a narrow window, the route doesn't cover the chord that was chosen" {
+  tab = open_tab("/")
+  tab.resize(640, 400)
+  tab.click("Atlas")
+  tab.press_in("A♭ open fifth: 6 leaps", "enter")
+  wait(100ms)
+  expect not tab.bounding_box(css(":focus")).overlaps(tab.bounding_box(css(".route")))
+}
