@@ -1,4 +1,4 @@
-import test_tabs { css, open_tab, wait }
+import test_tabs { BoundingBox, BrowserTab, css, open_tab, wait }
 import ./helpers { Listener }
 
 test "the globe marks the pitches that are stood on, and names their chord" with test_tabs {
@@ -44,4 +44,35 @@ test "pressing things at random never breaks the page" with test_tabs, Speaker =
   }
 
   expect tab.is_visible(css(".globe"))
+}
+
+// Whether the middle of what has the focus is in the window, and under nothing that floats.
+fn is_focus_in_sight(tab: BrowserTab, height: Int) -> Bool {
+  box = tab.bounding_box(css(":focus"))
+  middle = BoundingBox { ..box, y: box.y + box.height / 2.0, height: 1.0 }
+  covers = css(":is(.transport, .route):not(:focus-within)")
+  0.0 <= middle.y < F64(height)
+    and (tab.count(covers) == 0 or not tab.bounding_boxes(covers).any(it => it.overlaps(middle)))
+}
+
+// The second of these is a laptop's window, zoomed to 200%.
+test "at any size, what the keyboard reaches is in sight" with test_tabs, Speaker = Listener {} {
+  set_time_limit(120s)
+  (width, height) = each((390, 800), (640, 400), (1280, 800))
+  tab = open_tab("/?plan=0.4.7-MP.PM.JM.JP")
+  tab.set_frame_rate(2)
+  tab.resize(width, height)
+  tab.focus("Place in the trip")
+  while not tab.is_focused("Remove leap 4, Juno over Pip") {
+    tab.press("tab")
+    expect is_focus_in_sight(tab, height)
+  }
+
+  tab.click("Atlas")
+  tab.press_in("D major: 4 leaps", "enter")
+  wait(100ms)
+  for key in List.filled(10, "down") + List.filled(10, "up") + List.filled(6, "tab") {
+    expect is_focus_in_sight(tab, height)
+    tab.press(key)
+  }
 }
