@@ -8,4 +8,7 @@ li { margin: 0; }
   .intro, .route { padding-inline: 0.75rem; }
   .route { position: sticky; bottom: 3.75rem; z-index: 4; }
   .route h2 { font-size: 1.05rem; }
+
+  /* Whatever is scrolled into view stops above the route, at its tallest. */
+  :global(html:has(.route)) { scroll-padding-bottom: calc(30vh + 8rem); }
 }

@@ -39,5 +39,8 @@
     background: var(--night);
   }
 
+  /* Whatever is scrolled into view stops above those buttons. */
+  :global(html) { scroll-padding-bottom: 4rem; }
+
   .caption { min-height: 3em; align-content: center; font-size: 1.05rem; }
 }
