@@ -20,11 +20,18 @@ pub fn Plan.with_start(self, child: Child, pitch: Pitch) -> Plan {
 
 pub fn Plan.with_leap(take self, leap: Leap) -> Plan {
   require @has_room() and leap.fits(@start.size)
+  claim result.start == old @start and result.order == old @order + [leap]
 
   Plan { ..self, order: @order + [leap] }
 }
 
 pub fn Plan.without_leap(self, position: Size) -> Plan {
+  require position < @order.size
+  claim result.start == @start and result.order.size == @order.size - 1
+  claim every at, leap in result.order {
+    leap == @order[if at < position { at } else { at + 1 }]
+  }
+
   Plan { ..self, order: @order[..position] + @order[position + 1..] }
 }
 
