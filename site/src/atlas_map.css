@@ -3,7 +3,7 @@
 
 .map :global(table) { width: 100%; min-width: 0; table-layout: fixed; }
 .map :global(:is(th, td)) { height: auto; min-width: 0; padding: 1.5px; overflow: visible; border: 0; box-shadow: none; text-align: center; }
-.map :global(thead th) { padding-block: 0.3rem; z-index: 2; background: var(--card); color: var(--cream); }
+.map :global(thead th) { padding-block: 0.3rem; z-index: 3; background: var(--card); color: var(--cream); }
 .map :global(th:first-child) { width: 8.6rem; text-align: start; }
 
 tr { --row-background: var(--card); }
