@@ -11,8 +11,16 @@ It's written in Stet, whose pages are experimental. It has only been tried in Ch
 
     stet run --watch    # serves it at http://127.0.0.1:8080, and needs Node 22.15 or later
     stet prove          # proves the claims
-    stet test           # runs the tests, some of them in Chromium. With --scripts, it checks the sound too
+    stet test           # runs the tests, some of them in Chromium. With --scripts, it tries the built page too
     stet release        # writes the site to site/dist
+
+## Open questions for the owner
+
+The brief doesn't settle these.
+
+- **Should a replaced plan survive a reload?** A tour, a surprise or Clear replaces the plan, in the address too. Undo brings it back, but keeps only 200 changes, and none after a reload. The browser's Back doesn't help. The history could be saved, or each tour could be a step for Back.
+- **Should the keyboard be able to sound one child's note?** A click on a child does, and it's the one thing that needs a pointer. The keys 1 to 5 could.
+- **Should the picture wait for slow speakers?** It makes no allowance for a device's delay, so with wireless headphones a child will land before their note is heard.
 
 ## Its rules
 
@@ -32,18 +40,18 @@ These hold for every start of three to five children.
 | Each stop of a journey or a route is one leap on from the stop before. | trips.stet |
 | A journey repeats its order, always comes home, and ends with the first round that does. | trips.stet, rounds.stet |
 | An arpeggio, a whole bar with its bass and chime, and a strum each have all of their chord's pitches, and no others. | arpeggio.stet, score.stet |
-| Moving a child's start, or a leap in the order, changes nothing else. A newcomer gets a free pitch, and a child who leaves takes away just the leaps that they were in. | plan.stet |
+| Moving a child's start, or adding, removing or moving a leap, changes nothing else. A newcomer gets a free pitch, and a child who leaves takes away just the leaps that they were in. | plan.stet |
 | Reading a link's plan never panics, whatever is in it. | links.stet |
 
 ### Where the proofs stop
 
 The proofs are about values, and don't cover running out of memory or time. Unless the table says otherwise, they're about calls that return. These are only tested:
 
-- **What's drawn.** Page tests read back the globe, the ribbon and the lists. For several starts, they read every cell of the map by its headings, and compare it with a plain search of their own. The order of the map's rows and its arrow keys are tested by example.
-- **Which chord is shown and played, and when.** session.tests takes random steps on the page and on a plain model, and compares the two after each. Tests by example cover the tempo, Pause, Undo and dragging.
+- **What's drawn.** Page tests read back the globe, the ribbon and the lists. For several starts, they read every cell of the map by its headings, and compare it with a plain search of their own. The order of the map's rows and its arrow keys are tested by example, and so is keeping the focus in sight in a narrow window.
+- **Which chord is shown and played, and when.** session.tests takes random steps on the page and on a plain model, and compares the two after each. Tests by example cover the tempo, Pause, Undo, dragging and held keys.
 - **Names.** musician.tests is a chord book, spelled by letter. Read by that book, each of the 4,095 chords' names gives back just its pitches. A new title needs a line there.
-- **The sound.** The proofs end at the list of notes. test/sound.mjs plays the built page in Chromium, records its output, and measures each instrument's tuning, the arpeggio's notes and timing, the bass, the chime, the fade on Pause, clipping, and going on after a phone call or a laptop's sleep. The recording is made by an offline context on a simulated clock, so a real device's delays and its rules on autoplay aren't tried. No test can say whether it sounds good.
-- **Links and edits.** That a link reads back as its plan, that adding or removing a leap does just that, and that the search for a newcomer's pitch ends.
+- **The sound.** The proofs say which pitches are in a bar, but not when they come, or which of them the bass and the chime take. test/sound.mjs plays the built page in Chromium, records its output, and measures each instrument's tuning, the arpeggio's notes and timing, the bass, the chime, the fade on Pause, clipping, and going on after a phone call or a laptop's sleep. It also checks that quick gestures don't overwork the browser, and that notes don't pile up while it withholds sound. The recording is made by an offline context on a simulated clock, with calls and the rules on autoplay imitated, so no real phone or loudspeaker is tried. No test can say whether it sounds good.
+- **Links and edits.** That a link reads back as its plan, that the copied link is to the plan on show, and that the search for a newcomer's pitch ends.
 
 ### What's checked as it runs
 
@@ -55,7 +63,10 @@ A plan has three to five children and up to twelve leaps, each between two of it
 - A leap over a friend on the same pitch, or straight opposite, lands where it began. It's allowed, and the page says what happened.
 - Each chord has one name and one place on the map, so C6 is under A minor 7, and Csus2 under G sus4. A chord with no common name goes by its notes.
 - A route may use any leaps, and not just those in the order.
-- Changing the plan starts the journey again. A new leap is made at once, so that you can hear it.
+- Changing the plan starts the journey again. A leap that you add or press is made at once, so that you can hear it, and any music goes on from there.
+- A click on a child sounds their note. It becomes a drag only after ten pixels.
+- Holding a key repeats only a step along the trip, Undo or Redo.
+- While the browser withholds sound, as during a call, the children go on and the missed bars are dropped. The bar that it stopped on may still overlap the next.
 
 ## The code
 
