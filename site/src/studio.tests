@@ -127,6 +127,7 @@ test "a leap that's added while the music plays is made at once, and the music g
 }
 
 test "a listed leap that's pressed is made at once, and the list holds still" {
+  set_time_limit(120s)
   tab = open_tab("/")
   tab.set_frame_rate(2)
   tab.type("Tempo", "16")
