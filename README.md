@@ -5,7 +5,10 @@ Three to five children stand on a globe whose equator has the twelve pitches. Wh
 - **Press Play,** or pick one of the **Tours**. The ribbon under the globe shows the whole trip, and you can slide along it.
 - **Under Journey,** set where each child starts, or drag them round the globe. Press a friend's name to add a leap, up to twelve, and drag the leaps to reorder them.
 - **Under Atlas,** see every chord that can be reached from this start. Choose one, and the children take a shortest way there.
-- The address holds the start and the order, so a reload keeps them and a link shares them. The tempo, the arpeggio and the instrument aren't kept. Press `?` for the keys.
+- **Under Progression,** put in order the chords that you've added from the atlas, and the children take a shortest trip through them all.
+- **Save as MIDI** takes the trip on show into other music software.
+- On a phone, a small globe beside Play shows the leaps of a route or a progression.
+- The address holds the start, the order and the progression, so a reload keeps them and a link shares them. A link with a progression opens on its page. The tempo, the arpeggio and the instrument aren't kept. Press `?` for the keys.
 
 It's written in Stet, whose pages are experimental. It has only been tried in Chromium.
 
@@ -14,13 +17,27 @@ It's written in Stet, whose pages are experimental. It has only been tried in Ch
     stet test           # runs the tests, some of them in Chromium. With --scripts, it tries the built page too
     stet release        # writes the site to site/dist
 
-## Open questions for the owner
+## Limits
 
-The brief doesn't settle these.
+- **A replaced plan doesn't survive a reload.** A tour, a surprise or Clear replaces it, in the address too. Undo brings it back, but keeps only 200 changes, and none after a reload. The browser's Back doesn't help.
+- **The keyboard can't sound one child's note.** A click on a child does, and it's the one thing that needs a pointer.
+- **The picture doesn't wait for slow speakers.** With wireless headphones, a child will land before their note is heard.
 
-- **Should a replaced plan survive a reload?** A tour, a surprise or Clear replaces the plan, in the address too. Undo brings it back, but keeps only 200 changes, and none after a reload. The browser's Back doesn't help. The history could be saved, or each tour could be a step for Back.
-- **Should the keyboard be able to sound one child's note?** A click on a child does, and it's the one thing that needs a pointer. The keys 1 to 5 could.
-- **Should the picture wait for slow speakers?** It makes no allowance for a device's delay, so with wireless headphones a child will land before their note is heard.
+## Progressions
+
+- A progression has up to eight chords, repeats included. While its page is open, the children leave their start and reach each in turn, in the fewest leaps for the whole trip. A chord that they're already on takes no leap. The same start, chords and switches always give the same trip.
+- **Come home** ends with every child on their own starting pitch, and Play then goes round.
+- **Named chords only** allows no passing stop on a chord with no common name. The start, the homecoming and each chosen chord in its turn may be nameless.
+- A new start or order keeps the progression. If there's then no way, the page marks each chord that's out of reach, or else names the first chord, or the way home, that Named chords only blocks. There's nothing to play or save, and the children wait at the start.
+- Each change to the chords or the switches is a step for Undo, and starts the progression's trip again. A tour or a surprise turns from this page to Journey.
+
+## MIDI files
+
+Save as MIDI writes the trip on show to leapfrog.mid, once through from its start, and playback goes on.
+
+- Each stop is a bar of 4/4, with a marker that names its chord. A trip that goes round leaves out its last stop, and a trip with no leaps is one bar.
+- One track has the arpeggio as eight eighth notes, in the chosen pattern, and another has the bass as a whole note. There's no chime.
+- Quarter notes a minute are four times the chords a minute.
 
 ## Its rules
 
