@@ -77,7 +77,7 @@ pub spec fn follow(start: Places, leaps: [Leap]) -> Places {
 pub const ways_to_stand = 12 * 12 * 12 * 12 * 12
 
 // Reads the places as the digits of a number in base twelve.
-pub spec fn serial_number(places: Places) -> Int {
+pub fn serial_number(places: Places) -> Int {
   places[0]
     + 12 * places[1]
     + 144 * places[2]

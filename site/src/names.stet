@@ -70,6 +70,12 @@ pub const familiar_shapes: List<Shape> = [
 const titles: Map<Chord, Text?> =
   Map.of(familiar_shapes, shape => (Chord.of(shape.intervals), shape.title))
 
+const named_chords: Set<Chord> =
+  Set.of(titles.keys().flat_map(on_c => List.filled_by(12, root => on_c.transposed(root))))
+
+// Whether the chord has a common name. A search asks this far too often to spell each one.
+pub fn is_named(chord: Chord) -> Bool { named_chords.has(chord) }
+
 pub data Spelling { root: Pitch, shape: Shape }
 
 // Whether the shape's intervals, counted up from the root, give just this chord's pitches.

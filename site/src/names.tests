@@ -1,5 +1,6 @@
 import ./musician { chord_book, played_for, read_note, read_notes }
 import ./helpers { every_chord }
+import ./plain_trips { chords_in_the_book }
 
 test "a chord is named whoever stands where, and however many share a pitch" {
   expect chord_name([0, 4, 7]) == "C major"
@@ -52,4 +53,12 @@ test "each chord in the chord book goes by its title, in every key" {
 // A title that isn't in the chord book fails here too, since it can't be read as notes.
 test "a musician who reads any chord's name plays just that chord" {
   for pitches in every_chord() { expect played_for(chord_name(pitches)) == pitches }
+}
+
+test "a chord counts as named just when it's shown by a name from the chord book" {
+  for pitches in every_chord() {
+    chord = Chord.of(pitches)
+    expect is_named(chord) == chords_in_the_book.has(pitches.map(pitch => Int(pitch)))
+    expect is_named(chord) == (spell(chord).shape.title is not none)
+  }
 }
