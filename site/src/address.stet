@@ -1,24 +1,24 @@
-// The page's address always holds the plan, so that a reload keeps it and a link shares it.
+// The page's address always holds the sketch, so that a reload keeps it and a link shares it.
 import browser
 import router
 import widgets/toasts
 import ./links
-import ./plan { Plan }
+import ./sketch { Sketch }
 import ./studio
 
-pub fn linked_plan() -> Plan? { links.read(try router.query("plan")) }
+pub fn linked_sketch() -> Sketch? { links.read_sketch(try router.query("plan")) }
 
-fn remember() { router.replace("?plan={links.write(studio.plan)}") }
+fn remember() { router.replace("?plan={links.write_sketch(studio.sketch)}") }
 
 // The address is left as it came until the first change.
-task follow_the_plan {
-  restart on studio.plan
+task follow_the_sketch {
+  restart on studio.sketch
 
   if studio.can_undo or studio.can_redo { remember() }
 }
 
 task explain_a_bad_link {
-  if router.query("plan") is not none and linked_plan() is none {
+  if router.query("plan") is not none and linked_sketch() is none {
     toasts.show("That link's plan couldn't be read, so here's another.", kind: :warning)
   }
 }
@@ -28,9 +28,10 @@ pub action copy_link() {
 
   // The address can lag behind a burst of changes, so the link isn't read from there.
   remember()
-  link = "{window.origin}{window.location.pathname}?plan={links.write(studio.plan)}"
+  link = "{window.origin}{window.location.pathname}?plan={links.write_sketch(studio.sketch)}"
+  subject = if studio.progression.chords.is_empty() { "journey" } else { "progression" }
   if await Clipboard.write(link) {
-    toasts.show("Copied a link to this journey.", kind: :success)
+    toasts.show("Copied a link to this {subject}.", kind: :success)
   } else {
     toasts.show("This browser wouldn't copy the link. It's in the address bar.", kind: :warning)
   }

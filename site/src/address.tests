@@ -33,3 +33,9 @@ test "the copied link is to the plan on show" {
   expect link.starts_with("http") and link.ends_with("/?plan=0.4.7.11-RJ.PM.JR.MP")
   expect tab.is_visible("Copied a link to this journey.")
 }
+
+test "a link whose progression is damaged is refused whole" {
+  tab = open_tab("/?plan=9.0.4_0.4.7_0.4.12")
+  expect chord_shown(tab) == "C major 7" and tab.is_visible(complaint)
+  expect tab.is_visible("The order of leaps")
+}

@@ -16,7 +16,9 @@ pub view Caption() {
       " leaps over "
       <b class="child-{leap.over}">{child_name(leap.over)}</b>
       {landing_words(player.places, leap)}
-    } else if studio.route is not none {
+    } else if not studio.has_trip {
+      "There's no way, so the children wait at the start."
+    } else if not studio.is_on_journey {
       "The children are on {names.chord_name(player.places)}."
     } else {
       "Nobody has a leap to make yet."
@@ -35,7 +37,7 @@ pub view Transport() {
   <div class="transport" role="group" aria-label="Playback">
     <IconButton label="Back to the start" icon={icons.skip_back} on.click={player.go_to(0)}/>
     <IconButton label="One leap back" icon={icons.chevron_left} on.click={player.step_back()}/>
-    <button class="primary play" on.click={player.toggle()}>
+    <button class="primary play" disabled={not studio.has_trip} on.click={player.toggle()}>
       <Icon name={if player.is_playing { icons.pause } else { icons.play }}/>
       if player.is_playing { "Pause" } else { "Play" }
     </button>

@@ -2,6 +2,7 @@
 import test_tabs { BrowserTab, css }
 import ./arpeggio
 import ./leaps { Pitch }
+import ./musician { played_for }
 import ./names
 import ./speaker { Note, Speaker }
 
@@ -35,6 +36,19 @@ pub fn leap_lines(tab: BrowserTab) -> List<Text> {
   (who, note, makes) = (tab.texts(css(".who")), tab.texts(css(".note")), tab.texts(css(".makes")))
   List.filled_by(who.size, at => "{who[at]}, {note[at]}, {makes[at]}")
 }
+
+// The address of a progression of these chords, from the first screen's plan unless another is
+// given.
+pub fn link_to(
+  chord_names: [Text],
+  switches: Str = "",
+  plan: Str = "0.4.7.11-RJ.PM.JR.MP",
+) -> Text {
+  chords = chord_names.map(name => "_" + played_for(name).map(pitch => "{pitch}").join("."))
+  "/?plan={plan}{chords.join("")}{switches}"
+}
+
+pub fn chords_listed(tab: BrowserTab) -> List<Text> { tab.texts(css(".chosen")) }
 
 // All 4,095 chords, each as its pitches upward from C.
 pub fn every_chord() -> List<List<Pitch>> {

@@ -7,41 +7,30 @@ import ./atlas_page { AtlasPage }
 import ./help
 import ./icon_button { IconButton }
 import ./order_list { OrderList }
+import ./progression_page { ProgressionPage }
 import ./roster { Roster }
-import ./studio
+import ./studio { Page }
 import ./tours { Tour }
 
-table Page | label: Str {
-  journey  | "Journey"
-  atlas    | "Atlas"
-}
-
 pub view Panel() {
-  var page = Page.journey
-
-  // The globe plays what the panel is about, so a route ends when the atlas is closed.
-  fn turn_to(chosen: Page) {
-    if chosen == :journey { studio.leave_route() }
-    @page = chosen
-  }
-
   <section class="panel" aria-label="Plan a trip">
     <div class="bar">
       <tabs.Tabs
         id="panel"
         aria-label="Pages"
         items={Page.all}
-        selected={@page}
-        on.select={turn_to(value)}
+        selected={studio.page}
+        on.select={studio.turn_to(value)}
       >
         view label(tab) { {tab.label} }
       </tabs.Tabs>
       <Tools/>
     </div>
     <tabs.Panel id="panel" class="sheet">
-      match @page {
+      match studio.page {
         :journey => <div class="journey"><Roster/><OrderList/></div>
-        :atlas => <AtlasPage on.adopt={turn_to(:journey)}/>
+        :atlas => <AtlasPage on.adopt={studio.turn_to(:journey)}/>
+        :progression => <ProgressionPage/>
       }
     </tabs.Panel>
   </section>

@@ -3,7 +3,11 @@
 import ./musician { chord_book, read_notes }
 
 // A chord is its pitches, upward from C.
-pub data Wish { chords: List<List<Int>> = [], comes_home: Bool = false, is_named_only: Bool = false }
+pub data Wish {
+  chords: List<List<Int>> = [],
+  comes_home: Bool = false,
+  is_named_only: Bool = false,
+}
 
 // The way home counts as the turn after the last chord's.
 pub type Verdict = fewest(leap_count: Int) | stuck_before(turn: Int)
@@ -28,7 +32,11 @@ pub fn verdict(start: List<Int>, wish: Wish) -> Verdict {
   :fewest(costs.values().min() else return :stuck_before(wish.chords.size))
 }
 
-fn leg(from: Map<List<Int>, Int>, wish: Wish, is_goal: fn(List<Int>) -> Bool) -> Map<List<Int>, Int> {
+fn leg(
+  from: Map<List<Int>, Int>,
+  wish: Wish,
+  is_goal: fn(List<Int>) -> Bool,
+) -> Map<List<Int>, Int> {
   var costs = copy from, queue = from.keys().sorted_by(places => from[places]), at = 0
   while at < queue.size {
     places = copy queue[at]

@@ -19,10 +19,10 @@ pub live places = studio.trip.stops[@position]
 
 live is_at_end = @position == studio.trip.leaps.size
 
-// Which of the trip's leaps is next. A route stops at its end, but a journey goes round again.
+// Which of the trip's leaps is next. A trip either stops at its end or goes round again.
 pub live next_index: Int? = if not @is_at_end {
   @position
-} else if studio.route is none and @position > 0 {
+} else if studio.goes_round and @position > 0 {
   0
 } else {
   none
@@ -50,7 +50,7 @@ pub fn toggle() {
 pub fn play_from(stop: Int) {
   pause()
   @position = stop
-  play()
+  if studio.has_trip { play() }
 }
 
 // A child who's in the air goes back to where they took off.

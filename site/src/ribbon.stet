@@ -55,7 +55,11 @@ pub view Ribbon() {
         }
       </span>
       <span>
-        "{@leap_count.with_noun("leap", "leaps")} through {@chord_count.with_noun("chord", "different chords")}"
+        if studio.has_trip {
+          "{@leap_count.with_noun("leap", "leaps")} through {@chord_count.with_noun("chord", "different chords")}"
+        } else {
+          "No trip"
+        }
       </span>
     </p>
     <div class="loom">

@@ -1,48 +1,85 @@
-// The plan that's being worked on, and the trip that it leads to.
+// The plan and the progression that are being worked on, and the trip that's on show.
 import extra/undo
 import ./address
 import ./atlas { Atlas }
 import ./chords { Chord }
+import ./itinerary
 import ./leaps { Leap }
 import ./plan { Plan }
 import ./player
+import ./sketch { Sketch }
 import ./tours { Tour }
 import ./trips { Trip }
 
-pub var plan = address.linked_plan() else Tour.thirds.plan()
+pub table Page | label: Str {
+  journey      | "Journey"
+  atlas        | "Atlas"
+  progression  | "Progression"
+}
+
+pub var sketch = address.linked_sketch() else Sketch { plan: Tour.thirds.plan() }
+pub var page = if @sketch.progression.chords.is_empty() { Page.journey } else { Page.progression }
 
 // The chord that has been chosen in the atlas.
 var destination: Chord? = none
-var history = undo.History<Plan>.new(max_steps: 200)
+var history = undo.History<Sketch>.new(max_steps: 200)
 
 pub live can_undo = @history.can_undo()
 pub live can_redo = @history.can_redo()
+
+pub live plan = @sketch.plan
+pub live progression = @sketch.progression
 
 live start = @plan.start
 pub live atlas = Atlas(@start)
 pub live journey = Trip.round_and_round(@plan)
 pub live route: Trip? = if @destination is some(chord) { @atlas.trip_to(chord) } else { none }
+pub live outlook = itinerary.outlook(@atlas, @progression)
+
+pub live is_on_journey = @page != :progression and @route is none
+pub live goes_round = @is_on_journey or (@page == :progression and @progression.comes_home)
+
+// When a progression has no way, the children wait at the start, and there's nothing to play.
+pub live has_trip = @page != :progression or @outlook is :ready(_)
 
 // This is what the globe plays. Whatever changes it has to tell the player where to be in it.
-pub live trip = @route else @journey
+pub live trip = if @page != :progression {
+  @route else @journey
+} else if @outlook is :ready(found) {
+  found.trip
+} else {
+  Trip.along(@start, [])
+}
+
+// The globe plays what the panel is about, so a route or a progression ends when its page is
+// closed.
+pub fn turn_to(chosen: Page) {
+  if chosen == @page { return }
+  keeps_its_trip = @is_on_journey and chosen != :progression
+  @page = chosen
+  if keeps_its_trip { return }
+  player.pause()
+  start_over()
+}
 
 pub fn change_to(changed: Plan) {
   if changed == @plan { return }
-  @history.record(@plan)
-  @plan = changed
+  @history.record(@sketch)
+  @sketch.plan = changed
   start_over()
 }
 
 // The new leap is made at once, so that the player can see and hear what it does.
 pub fn add_leap(leap: Leap) {
-  @history.record(@plan)
-  @plan = @plan.with_leap(leap)
+  @history.record(@sketch)
+  @sketch.plan = @plan.with_leap(leap)
   @destination = none
   player.show_leap(@plan.order.size - 1)
 }
 
 pub fn set_out_on(chosen: Plan) {
   player.pause()
+  if @page == :progression { @page = :journey }
   change_to(chosen)
   @destination = none
   player.play_from(0)
@@ -53,11 +90,11 @@ pub fn surprise() {
 }
 
 pub fn undo_change() {
-  if @history.undo(edit @plan) { start_over() }
+  if @history.undo(edit @sketch) { start_over() }
 }
 
 pub fn redo_change() {
-  if @history.redo(edit @plan) { start_over() }
+  if @history.redo(edit @sketch) { start_over() }
 }
 
 // A changed plan is a new journey, so the children go back to its start.
