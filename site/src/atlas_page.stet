@@ -1,9 +1,11 @@
 // The atlas's page of the panel, with its map and the route to the chord that's been chosen.
 import ./atlas_map { AtlasMap }
+import ./chords { Chord }
 import ./leap_line { LeapLine }
 import ./names { chord_name }
 import ./plan { Plan, longest_order }
 import ./player
+import ./progression { Progression, most_chords }
 import ./studio
 import ./trips { Trip }
 
@@ -53,6 +55,7 @@ view Route(route: Trip, on.adopt) {
     }
     <button class="ghost small" on.click={studio.leave_route()}>"Close"</button>
   </div>
+  <AddToProgression chord={Chord.of(route.end())} key={@name}/>
   <ol>
     for at, leap in route.leaps key at {
       <li>
@@ -65,4 +68,24 @@ view Route(route: Trip, on.adopt) {
       </li>
     }
   </ol>
+}
+
+// The news is beside the button, since a toast would cover it.
+view AddToProgression(chord: Chord) {
+  var after_adding: Progression? = none
+
+  fn add() {
+    studio.compose(studio.progression.with_chord(chord))
+    @after_adding = studio.progression
+  }
+
+  <div class="adding">
+    <button class="small" disabled={not studio.progression.has_room()} on.click={add()}>
+      "Add to progression"
+    </button>
+    <span class="muted" role="status">
+      if @after_adding == studio.progression { "Added as chord {studio.progression.chords.size}. " }
+      if not studio.progression.has_room() { "The progression is full at {most_chords} chords." }
+    </span>
+  </div>
 }

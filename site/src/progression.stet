@@ -8,3 +8,24 @@ pub data Progression {
   comes_home: Bool = false,
   is_named_only: Bool = false,
 } where chords.size <= most_chords
+
+pub fn Progression.has_room(self) -> Bool { @chords.size < most_chords }
+
+pub fn Progression.with_chord(self, chord: Chord) -> Progression {
+  require @has_room()
+  claim result == Progression { ..self, chords: result.chords }
+    and result.chords == @chords + [chord]
+
+  Progression { ..self, chords: @chords + [chord] }
+}
+
+pub fn Progression.without_chord(self, turn: Size) -> Progression {
+  require turn < @chords.size
+  claim result == Progression { ..self, chords: result.chords }
+    and result.chords.size == @chords.size - 1
+  claim every at, chord in result.chords {
+    chord == @chords[if at < turn { at } else { at + 1 }]
+  }
+
+  Progression { ..self, chords: @chords[..turn] + @chords[turn + 1..] }
+}

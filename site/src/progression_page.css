@@ -1,4 +1,5 @@
 .progression { display: grid; gap: 1rem; padding: 1rem 1.25rem; overflow-y: auto; }
+.switches { display: flex; flex-wrap: wrap; gap: 0.5rem 1.5rem; }
 ol { margin: 0 -0.6rem; padding: 0; list-style: none; }
 li { margin: 0; }
 

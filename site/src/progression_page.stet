@@ -5,11 +5,13 @@ import ./itinerary { Itinerary }
 import ./leap_line { LeapLine }
 import ./names
 import ./player
+import ./progression { Progression }
 import ./studio
 
 pub view ProgressionPage() {
   <div class="progression">
     <ChordList/>
+    <Switches/>
     if not studio.progression.chords.is_empty() {
       <section aria-label="Trip">
         <div class="heading">
@@ -31,6 +33,29 @@ pub view ProgressionPage() {
         }
       </section>
     }
+  </div>
+}
+
+view Switches() {
+  <div class="switches">
+    <label>
+      <input
+        type="checkbox"
+        role="switch"
+        checked={studio.progression.comes_home}
+        on.change={studio.compose(Progression { ..studio.progression, comes_home: checked })}
+      />
+      "Come home"
+    </label>
+    <label>
+      <input
+        type="checkbox"
+        role="switch"
+        checked={studio.progression.is_named_only}
+        on.change={studio.compose(Progression { ..studio.progression, is_named_only: checked })}
+      />
+      "Named chords only"
+    </label>
   </div>
 }
 

@@ -7,6 +7,7 @@ import ./itinerary
 import ./leaps { Leap }
 import ./plan { Plan }
 import ./player
+import ./progression { Progression }
 import ./sketch { Sketch }
 import ./tours { Tour }
 import ./trips { Trip }
@@ -69,6 +70,13 @@ pub fn change_to(changed: Plan) {
   start_over()
 }
 
+pub fn compose(changed: Progression) {
+  if changed == @progression { return }
+  @history.record(@sketch)
+  @sketch.progression = changed
+  if @page == :progression { start_over() }
+}
+
 // The new leap is made at once, so that the player can see and hear what it does.
 pub fn add_leap(leap: Leap) {
   @history.record(@sketch)
@@ -90,14 +98,21 @@ pub fn surprise() {
 }
 
 pub fn undo_change() {
-  if @history.undo(edit @sketch) { start_over() }
+  before = copy @plan
+  if @history.undo(edit @sketch) { follow_change_from(before) }
 }
 
 pub fn redo_change() {
-  if @history.redo(edit @sketch) { start_over() }
+  before = copy @plan
+  if @history.redo(edit @sketch) { follow_change_from(before) }
 }
 
-// A changed plan is a new journey, so the children go back to its start.
+// A change to the progression alone doesn't disturb a journey or a route.
+fn follow_change_from(before: Plan) {
+  if @plan != before or @page == :progression { start_over() }
+}
+
+// After a change it's a new trip, so the children go back to its start.
 fn start_over() {
   @destination = none
   player.go_to(0)
