@@ -1,17 +1,33 @@
 // The progression's chords, in their order.
 import icons { Icon }
+import extra/sortable { Sortable }
 import ./chords { Chord }
 import ./names
 import ./progression { Progression, most_chords }
 import ./studio
+import ./twins { RowId }
+
+data Row { id: RowId<Chord>, turn: Size, name: Text }
+
+var moved_ids: List<RowId<Chord>> = []
+
+live ids = twins.ids_for(studio.progression.chords, @moved_ids)
+
+live rows = List.filled_by(@ids.size, turn => {
+  Row { id: @ids[turn], turn, name: names.spell(@ids[turn].item).name() }
+})
+
+fn move_chord(move: sortable.Move<RowId<Chord>>) {
+  @moved_ids = @ids
+  move.apply(edit @moved_ids, id => id)
+  studio.compose(studio.progression.with_chord_moved(move.from.index, move.to.index))
+}
 
 pub view ChordList() {
-  live chords = studio.progression.chords
-
   <section tabindex="-1">
     <div class="heading">
       <h2>"The chords"</h2>
-      if not @chords.is_empty() {
+      if not @rows.is_empty() {
         <button
           class="ghost small"
           on.click={studio.compose(Progression { ..studio.progression, chords: [] })}
@@ -20,34 +36,40 @@ pub view ChordList() {
         </button>
       }
     </div>
-    if @chords.is_empty() {
+    if @rows.is_empty() {
       <p class="empty">"No chords yet. Choose one under Atlas, and press “Add to progression”."</p>
     } else {
       <p class="hint">
         if studio.progression.has_room() {
-          "Add more from the atlas."
+          "Add more from the atlas. Drag a chord to move it."
         } else {
           "The progression is full at {most_chords} chords. Remove one to add another."
         }
       </p>
-      <ul>
-        for turn, chord in @chords key turn { <li><ChordRow chord={chord} turn={turn}/></li> }
-      </ul>
+      <Sortable
+        items={@rows}
+        id={row => row.id}
+        name={row => row.name}
+        label="The chords"
+        on.move={move_chord(value)}
+      >
+        view row(row) { <ChordRow row={row}/> }
+      </Sortable>
     }
   </section>
 }
 
-view ChordRow(chord: Chord, turn: Size) {
-  live name = names.spell(chord).name()
-
+view ChordRow(row: Row) {
   <div class="chord-row">
-    <span class="turn muted">"{turn + 1}"</span>
-    <span class="chosen">{@name}</span>
-    if not studio.atlas.routes.has(chord) { <span class="badge warning">"Out of reach"</span> }
+    <span class="turn muted">"{row.turn + 1}"</span>
+    <span class="chosen">{row.name}</span>
+    if not studio.atlas.routes.has(row.id.item) {
+      <span class="badge warning">"Out of reach"</span>
+    }
     <button
       class="ghost icon small"
-      aria-label="Remove chord {turn + 1}, {@name}"
-      on.click={studio.compose(studio.progression.without_chord(turn))}
+      aria-label="Remove chord {row.turn + 1}, {row.name}"
+      on.click={studio.compose(studio.progression.without_chord(row.turn))}
     >
       <Icon name={icons.x}/>
     </button>

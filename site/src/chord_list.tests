@@ -1,5 +1,7 @@
 import test_tabs { BrowserTab, css, open_tab, wait }
-import ./helpers { Listener, chord_shown, chords_heard, chords_listed, leap_lines, link_to }
+import ./helpers {
+  Listener, chord_shown, chords_heard, chords_listed, handle_of, leap_lines, link_to, move_by_keys,
+}
 import ./speaker { Speaker }
 
 with test_tabs, Speaker = Listener {}
@@ -127,4 +129,25 @@ test "there's room for eight chords, and the page says why a ninth can't be adde
   tab.click("Progression")
   expect chords_listed(tab) == chords and tab.has_text(css(".hint"), "Remove one to add another.")
   expect totals(tab) == [42, 49, 55, 47].map(count => "{count} leaps in all")
+}
+
+test "a chord is dragged to another turn, which is one step to undo" {
+  tab = open_tab(link_to(["A minor 7", "F major 7", "D minor 7"]))
+  tab.type("Place in the trip", "2")
+  tab.drag(css(".chosen", text: "A minor 7"), css(".chosen", text: "D minor 7"))
+  expect chords_listed(tab) == ["F major 7", "D minor 7", "A minor 7"]
+  expect tab.is_visible("5 leaps in all") and tab.is_visible("At the start")
+  tab.click("Undo")
+  expect tab.is_visible("3 leaps in all") and tab.is_disabled("Undo")
+}
+
+test "the keyboard moves a chord past its twin and removes it, and never loses the focus" {
+  tab = open_tab(link_to(["C major", "G major", "C major", "F major"]))
+  move_by_keys(tab, 0, 3)
+  expect tab.address() == link_to(["G major", "C major", "F major", "C major"])
+  expect tab.is_focused(handle_of(3))
+  tab.press("tab")
+  tab.press("enter")
+  expect chords_listed(tab) == ["G major", "C major", "F major"]
+  expect tab.count(css(".progression :focus")) == 1
 }

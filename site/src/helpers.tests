@@ -50,6 +50,18 @@ pub fn link_to(
 
 pub fn chords_listed(tab: BrowserTab) -> List<Text> { tab.texts(css(".chosen")) }
 
+// A row's handle, in whichever sortable list is on show.
+pub fn handle_of(row: Int) -> Text { css("li:nth-child({row + 1}) button[aria-label^=Move]") }
+
+pub fn move_by_keys(tab: BrowserTab, from: Int, to: Int) {
+  tab.press_in(handle_of(from), "space")
+  for _ in 0..(to - from).abs() {
+    tab.press(if from < to { "down" } else { "up" })
+  }
+
+  tab.press("space")
+}
+
 // All 4,095 chords, each as its pitches upward from C.
 pub fn every_chord() -> List<List<Pitch>> {
   List.filled_by(4095, at => {

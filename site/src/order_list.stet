@@ -7,28 +7,15 @@ import ./names { leap_name }
 import ./plan { Plan, longest_order }
 import ./player
 import ./studio
+import ./twins { RowId }
 
-// A leap may be in the order more than once, so a row is known by its leap and a number.
-data RowId { leap: Leap, number: Int }
+data Row { id: RowId<Leap>, leap: Leap, place_in_order: Size, place_in_trip: Size, before: Places }
 
-data Row { id: RowId, leap: Leap, place_in_order: Size, place_in_trip: Size, before: Places }
+var moved_ids: List<RowId<Leap>> = []
 
-// Rows keep their ids through a move, so that the focus stays with a leap that passes its twin.
-var moved_ids: List<RowId> = []
+live ids = twins.ids_for(studio.plan.order, @moved_ids)
 
-live ids = if @moved_ids.map(id => id.leap) == studio.plan.order {
-  @moved_ids
-} else {
-  numbered(studio.plan.order)
-}
-
-fn numbered(order: [Leap]) -> List<RowId> {
-  List.filled_by(order.size, at => {
-    RowId { leap: order[at], number: order[..at].count(earlier => earlier == order[at]) }
-  })
-}
-
-fn move_leap(move: sortable.Move<RowId>) {
+fn move_leap(move: sortable.Move<RowId<Leap>>) {
   @moved_ids = @ids
   move.apply(edit @moved_ids, id => id)
   studio.change_to(studio.plan.with_leap_moved(move.from.index, move.to.index))

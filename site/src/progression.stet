@@ -29,3 +29,16 @@ pub fn Progression.without_chord(self, turn: Size) -> Progression {
 
   Progression { ..self, chords: @chords[..turn] + @chords[turn + 1..] }
 }
+
+pub fn Progression.with_chord_moved(self, from: Size, to: Size) -> Progression {
+  require from < @chords.size and to < @chords.size
+  claim result == Progression { ..self, chords: result.chords }
+    and result.chords[to] == @chords[from]
+
+  // The other chords keep their order.
+  claim result.chords[..to] + result.chords[to + 1..] == @chords[..from] + @chords[from + 1..]
+
+  var chords = @chords
+  chords.insert(to, chords.remove(from))
+  Progression { ..self, chords }
+}

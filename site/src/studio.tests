@@ -1,5 +1,7 @@
-import test_tabs { BrowserTab, css, open_tab, wait }
-import ./helpers { Listener, caption, chord_shown, chords_heard, leap_lines }
+import test_tabs { css, open_tab, wait }
+import ./helpers {
+  Listener, caption, chord_shown, chords_heard, handle_of, leap_lines, move_by_keys,
+}
 import ./speaker { Speaker }
 
 with test_tabs, Speaker = Listener {}
@@ -142,19 +144,6 @@ test "a listed leap that's pressed is made at once, and the list holds still" {
     expect leap_lines(tab) == lines and chord_shown(tab) == chord
     expect chords_heard().last() == chord and tab.texts(css(".play")) == button
   }
-}
-
-fn handle_of(row: Int) -> Text {
-  css(".order li:nth-child({row + 1}) button[aria-label^=Move]")
-}
-
-fn move_by_keys(tab: BrowserTab, from: Int, to: Int) {
-  tab.press_in(handle_of(from), "space")
-  for _ in 0..(to - from).abs() {
-    tab.press(if from < to { "down" } else { "up" })
-  }
-
-  tab.press("space")
 }
 
 test "a leap that's moved past its twin keeps the focus" {
