@@ -1,5 +1,5 @@
 // Says which notes are played for a chord, and when.
-import ./arpeggio { Pattern, beats_in_bar, key_from, pitch_of }
+import ./arpeggio { Key, Pattern, beats_in_bar, key_from, pitch_of }
 import ./chords { Chord }
 import ./leaps { Pitch, Places }
 import ./names
@@ -21,6 +21,13 @@ spec fn sounds_just(notes: [Note], places: Places) -> Bool {
   }
 }
 
+// The bass holds the chord's root.
+pub fn bass_key(places: Places) -> Key {
+  claim places.has(pitch_of(result))
+
+  key_from(38, names.spell(Chord.of(places)).root)
+}
+
 // A bar that begins after `delay`. If it begins with a landing, that note rings out above it.
 pub fn bar(places: Places, landed_on: Pitch?, style: Style, delay: Duration) -> List<Note> {
   proved require if landed_on is some(pitch) { places.has(pitch) }
@@ -35,7 +42,7 @@ pub fn bar(places: Places, landed_on: Pitch?, style: Style, delay: Duration) -> 
     })
   }
 
-  notes.push(Note { key: key_from(38, names.spell(Chord.of(places)).root), voice: :bass, delay })
+  notes.push(Note { key: bass_key(places), voice: :bass, delay })
   if landed_on is some(pitch) {
     notes.push(Note { key: key_from(76, pitch), voice: :chime, delay })
   }
