@@ -11,14 +11,14 @@
 
 .bar {
   display: flex;
-  flex-wrap: wrap;
+  flex-wrap: wrap-reverse; /* Where they don't fit side by side, the tabs stay next to their page. */
   align-items: center;
   justify-content: space-between;
   padding: 0 0.75rem 0 1.25rem;
   border-bottom: 1px solid var(--border);
 }
 
-.tools { display: flex; gap: 0.1rem; }
+.tools { display: flex; align-items: center; min-height: 2.5rem; margin-inline-start: auto; }
 .bar :global([role="tablist"]) { margin: 0; border: 0; box-shadow: none; }
 .bar :global([role="tab"]) { min-height: 3rem; font-size: 1rem; }
 
@@ -30,6 +30,5 @@
 
 @media (width < 62rem) {
   .bar { padding-inline: 0.75rem 0.25rem; }
-  .tools { gap: 0; }
   .journey { padding-inline: 0.75rem; }
 }

@@ -9,6 +9,7 @@ import ./icon_button { IconButton }
 import ./order_list { OrderList }
 import ./progression_page { ProgressionPage }
 import ./roster { Roster }
+import ./saving { SaveButton }
 import ./studio { Page }
 import ./tours { Tour }
 
@@ -52,6 +53,7 @@ view Tools() {
       on.click={studio.redo_change()}
     />
     <IconButton label="Copy a link" icon={icons.link} on.click={address.copy_link()}/>
+    <SaveButton/>
     <IconButton label="How it works" icon={icons.circle_question_mark} on.click={help.open()}/>
   </div>
 }

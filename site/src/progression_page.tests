@@ -94,7 +94,9 @@ test "the globe follows the page that's open, however far along the last trip wa
 
 fn expect_nothing_to_play(tab: BrowserTab, start: Str) {
   expect tab.is_visible("There's no way") and tab.is_visible("No trip") and leap_lines(tab) == []
-  expect tab.is_disabled("Play") and tab.is_disabled("One leap on")
+  expect tab.is_disabled("Play")
+    and tab.is_disabled("One leap on")
+    and tab.is_disabled("Save as MIDI")
   tab.press("p")
   expect tab.is_visible("Play")
   wait(5s)

@@ -1,0 +1,66 @@
+import test_tabs { BrowserTab, css, open_tab, wait }
+import ./helpers { Listener, chords_heard, link_to }
+import ./sequencer { Song, read_song }
+import ./speaker { Speaker }
+
+with test_tabs, Speaker = Listener {}
+
+fn saved(tab: BrowserTab) -> Song {
+  before = tab.downloads().size
+  tab.click("Save as MIDI")
+  files = tab.downloads()
+  expect files.size == before + 1 and files[before].name == "leapfrog.mid"
+  read_song(files[before].body)
+}
+
+test "one chord saves as two bars, with Come home or without" {
+  song = saved(open_tab(link_to(["A minor 7"], each("", "_home"))))
+  expect song.microseconds_a_quarter == [416_667]  // That's 144 quarter notes a minute.
+  expect song.keys("Arpeggio") == [60, 64, 67, 71, 72, 71, 67, 64, 60, 64, 67, 69, 72, 69, 67, 64]
+  expect song.keys("Bass") == [48, 45]
+  expect song.markers == [(0, "C major 7"), (8, "A minor 7")]
+}
+
+test "a trip with no leaps is one bar" {
+  address = each(link_to(["C major 7"]), link_to(["C major 7"], "_home"), "/?plan=0.4.7.11")
+  expect saved(open_tab(address)).chord_names() == ["C major 7"]
+}
+
+test "a progression that doesn't go round keeps its last stop, even if that's its first" {
+  expect saved(open_tab(link_to(["A minor 7", "C major 7"]))).chord_names()
+    == ["C major 7", "A minor 7", "C major 7"]
+}
+
+test "a journey is saved once through" {
+  tab = open_tab("/")
+  thirds = saved(tab).chord_names()
+  expect thirds.size == 24 and thirds[0] == "C major 7" and thirds[23] == "E minor 7"
+  tab.click("Tours")
+  tab.click(css("[role=menuitem]", showing: "The long way home"))
+  expect saved(tab).markers.size == 560
+}
+
+test "the atlas saves its route, or else the journey, and not the progression" {
+  tab = open_tab(link_to(["C unison"], "_home"))
+  expect tab.is_disabled("Save as MIDI")
+  tab.click("Atlas")
+  expect saved(tab).markers.size == 24
+  tab.click("E minor 7: 1 leap")
+  expect saved(tab).chord_names() == ["C major 7", "E minor 7"]
+}
+
+test "the file has the chosen pattern and tempo, from the start, and the music goes on" {
+  tab = open_tab("/?plan=0.4.7-MJ")
+  tab.set_frame_rate(2)
+  tab.type("Tempo", "30")
+  tab.type("Arpeggio", "Rising")
+  tab.click("Play")
+  wait(2100ms)
+  hushes = Speaker.hush.calls.size
+  song = saved(tab)
+  expect song.microseconds_a_quarter == [500_000] and song.chord_names() == ["C major", "E G Ab"]
+  expect song.keys("Arpeggio")[..8] == [60, 64, 67, 72, 64, 67, 72, 76]
+  expect tab.is_visible("Leap 1 of 2") and chords_heard().size == 2
+  wait(2s)
+  expect tab.is_visible("Leap 2 of 2") and Speaker.hush.calls.size == hushes
+}
