@@ -24,7 +24,7 @@ h1 em { font-weight: 400; }
 
 /* On a narrow screen, the panel goes under the globe and the page scrolls. */
 @media (width < 62rem) {
-  main { display: flex; flex-direction: column; gap: 0.75rem; height: auto; max-width: 42rem; padding: 1rem 0.75rem 5rem; }
+  main { display: flex; flex-direction: column; gap: 0.75rem; height: auto; max-width: 42rem; padding: 1rem 0.75rem calc(var(--transport-height) + 1.25rem); }
   header { text-align: center; }
   h1 { font-size: clamp(1.4rem, 7vw, 2rem); }
   .sky { flex: none; height: min(100vw - 1.5rem, 75vh); }

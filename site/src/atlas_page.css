@@ -8,9 +8,10 @@ li { margin: 0; }
 
 @media (width < 62rem) {
   .intro, .route { padding-inline: 0.75rem; }
-  .route { position: sticky; bottom: 3.75rem; z-index: 4; }
+  .route { position: sticky; bottom: var(--transport-height); z-index: 4; display: flex; flex-direction: column; max-height: calc(25vh + 6rem); }
+  .route > :global(div) { flex: none; }
   .route h2 { font-size: 1.05rem; }
 
   /* Whatever is scrolled into view stops above the route, at its tallest. */
-  :global(html:has(.route)) { scroll-padding-bottom: calc(30vh + 10.5rem); }
+  :global(html:has(.route)) { scroll-padding-bottom: calc(25vh + 6.25rem + var(--transport-height)); }
 }

@@ -33,14 +33,18 @@
     inset: auto 0 0;
     z-index: 5;
     justify-content: center;
-    gap: 0.9rem;
-    height: 3.75rem;
+    gap: min(0.9rem, 2.5vw);
+    height: var(--transport-height);
     border-top: 1px solid var(--border);
     background: var(--night);
   }
 
   /* Whatever is scrolled into view stops above those buttons. */
-  :global(html) { scroll-padding-bottom: 4rem; }
+  :global(html) { scroll-padding-bottom: calc(var(--transport-height) + 0.25rem); }
 
   .caption { min-height: 3em; align-content: center; font-size: 1.05rem; }
+}
+
+@media (width < 22rem) {
+  .settings { flex-wrap: wrap; justify-content: center; }
 }

@@ -6,6 +6,7 @@ import ./leaps { Leap, Places }
 import ./names { child_name, pitch_name }
 import ./player
 import ./score { Style }
+import ./small_globe { SmallGlobe }
 import ./speaker { Instrument }
 import ./studio
 
@@ -35,6 +36,7 @@ fn landing_words(places: Places, leap: Leap) -> Text {
 
 pub view Transport() {
   <div class="transport" role="group" aria-label="Playback">
+    if not studio.is_on_journey { <SmallGlobe/> }
     <IconButton label="Back to the start" icon={icons.skip_back} on.click={player.go_to(0)}/>
     <IconButton label="One leap back" icon={icons.chevron_left} on.click={player.step_back()}/>
     <button class="primary play" disabled={not studio.has_trip} on.click={player.toggle()}>
