@@ -10,6 +10,7 @@ tr { --row-background: var(--card); }
 .divider td { padding: 0.9rem 0 0.3rem; color: var(--muted-foreground); font-size: 0.85rem; text-align: start; white-space: normal; }
 
 tr th { color: var(--foreground); font-size: 0.85rem; font-weight: 400; white-space: nowrap; }
+.phrase { white-space: nowrap; }
 tr svg { display: inline-block; width: 1.35rem; margin-inline-end: 0.4rem; vertical-align: middle; }
 circle { fill: none; stroke: var(--input); stroke-opacity: 0.6; }
 polygon { fill: rgb(243 231 201 / 0.25); stroke: var(--cream); stroke-linejoin: round; stroke-width: 1.2; }
@@ -62,7 +63,7 @@ td:empty::before { content: "~"; color: #313c7a; }
 
 @media (width < 30rem) {
   .map :global(:is(th, td)) { padding: 1px; font-size: 0.72rem; }
-  .map :global(th:first-child) { width: 4.2rem; line-height: 1.05; white-space: normal; }
+  .map :global(th:first-child) { width: 4.5rem; line-height: 1.05; white-space: normal; }
   tr svg { display: none; }
   .island { height: 2rem; border-radius: 5px; }
 }

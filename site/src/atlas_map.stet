@@ -70,6 +70,11 @@ pub view AtlasMap() {
   </div>
 }
 
+// On a phone, a row's name may break only after a comma or a hyphen, as in "major 7, / no 5".
+fn phrases(kind: Str) -> List<Text> {
+  kind.replace(", ", ", |").replace("-", "-|").split('|').list().map(phrase => Text(phrase))
+}
+
 view LineRow(line: Line) {
   live latitude = @latitudes[line.at]
 
@@ -79,7 +84,7 @@ view LineRow(line: Line) {
         <circle r="10.5"/>
         <polygon points={stage.polygon(@latitude.shape.intervals.map(stage.angle_of), 10.5)}/>
       </svg>
-      {line.kind}
+      for at, phrase in phrases(line.kind) key at { <span class="phrase">{phrase}</span><wbr/> }
     </th>
     for root, place in @latitude.islands key root {
       <td>

@@ -119,3 +119,22 @@ test "a button's tint and tip go with its chord, and a row's picture with its sh
   expect points.replace(",", "").words().list().map(word => word.to_float()?.round())
     == [0.0, -11.0, 5.0, 9.0, -5.0, 9.0]
 }
+
+// Between them, these starts have the longest names of each sort.
+test "on a phone, a row's name breaks only between phrases, and stays clear of the chords" {
+  set_time_limit(120s)
+  tab = open_atlas(
+    each([0, 4, 7, 11], [0, 3, 7, 11, 5], [0, 3, 6, 9], [0, 2, 4, 7, 9]).map(pitch => pitch)
+  )
+  tab.resize(360, 700)
+  boxes = tab.bounding_boxes(css(".phrase"))
+  edge = tab.bounding_box(css("tbody tr:first-child td:first-of-type")).x
+  expect boxes.all(box => box.height < 18.0 and box.x + box.width <= edge + 1.0)
+  expect not tab.overflows_horizontally(css(".sea"))
+}
+
+test "a name's phrases never leave a number by itself" {
+  expect phrases("major 7, no 5") == ["major 7, ", "no 5"]
+  expect phrases("minor-major 7") == ["minor-", "major 7"]
+  expect phrases("diminished 7") == ["diminished 7"]
+}
