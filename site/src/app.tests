@@ -36,7 +36,9 @@ test "the fullest screens fit a phone, and Play stays in the window" with test_t
 
 test "pressing things at random never breaks the page" with test_tabs, Speaker = Listener {} {
   set_time_limit(120s)
-  tab = open_tab(each("/", "/?plan=0.4.7-MJ", "/?plan=0.0.6.3.9-MT.TP"))
+  tab = open_tab(
+    each("/", "/?plan=0.4.7-MJ", "/?plan=0.0.6.3.9-MT.TP", "/?plan=0.4.7-MJ_0.4.9_0.1.2_home")
+  )
   tab.set_frame_rate(4)
   for _ in 0..10 {
     tab.run_random_steps(6)
@@ -75,4 +77,21 @@ test "at any size, what the keyboard reaches is in sight" with test_tabs, Speake
     expect is_focus_in_sight(tab, height)
     tab.press(key)
   }
+}
+
+test "at any size, the keyboard's way through a progression is in sight"
+    with test_tabs, Speaker = Listener {} {
+  set_time_limit(120s)
+  (width, height) = each((320, 568), (640, 400), (1280, 500))
+  tab = open_tab("/?plan=0.4.7.11_0.4.7.9_0.4.5.9_0.2.5.9_home")
+  tab.set_frame_rate(2)
+  tab.resize(width, height)
+  tab.focus("Save as MIDI")
+  while not tab.is_focused(css(".progression ol li:last-child button")) {
+    tab.press("tab")
+    expect is_focus_in_sight(tab, height)
+  }
+
+  expect not tab.overflows_horizontally(css("html"))
+    and not tab.overflows_horizontally(css(".progression"))
 }

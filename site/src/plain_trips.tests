@@ -32,6 +32,23 @@ pub fn verdict(start: List<Int>, wish: Wish) -> Verdict {
   :fewest(costs.values().min() else return :stuck_before(wish.chords.size))
 }
 
+// Whether these stops have the chords in order, and keep to both switches.
+pub fn obeys(stops: [List<Int>], wish: Wish) -> Bool {
+  var turn = 0
+  for at, places in stops {
+    is_chosen = wish.chords.get(turn) == chord_of(places)
+    is_homecoming = wish.comes_home and at == stops.size - 1
+    is_passing = at > 0 and not is_chosen and not is_homecoming
+    if wish.is_named_only and is_passing and not chords_in_the_book.has(chord_of(places)) {
+      return false
+    }
+
+    while wish.chords.get(turn) == chord_of(places) { turn += 1 }
+  }
+
+  turn == wish.chords.size and (not wish.comes_home or stops.last() == stops[0])
+}
+
 fn leg(
   from: Map<List<Int>, Int>,
   wish: Wish,

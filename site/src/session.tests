@@ -1,8 +1,9 @@
 // Takes random steps on the page and on a plain model of it, which shares no code with the page.
 import random
 import test_tabs { BrowserTab, css, open_tab, wait }
-import ./helpers { Listener, chord_shown }
+import ./helpers { Listener, chord_shown, chords_listed }
 import ./musician { played_for, read_note }
+import ./plain_trips { Wish, chord_of, obeys, verdict }
 import ./speaker { Speaker }
 import ./names
 
@@ -22,19 +23,25 @@ type Step =
   | undo
   | redo
   | choose_chord(Pick)
+  | add_chord(Pick)
+  | remove_chord(Pick)
+  | flip_come_home
+  | flip_named_only
+  | open_progression
   | play_or_pause
   | leap_on
   | slide(Pick)
   | pass_time(Pick)
 
 // Each leap is a leaper and their friend.
-data ModelPlan { start: List<Int>, order: List<(Int, Int)> }
+data ModelPlan { start: List<Int>, order: List<(Int, Int)>, wish: Wish = Wish {} }
 
 data Model {
   plan: ModelPlan,
   past: List<ModelPlan> = [],
   future: List<ModelPlan> = [],
   is_on_route: Bool = false,
+  is_on_progression: Bool = false,
 }
 
 fn Model.change_to(edit self, plan: ModelPlan) {
@@ -59,8 +66,10 @@ fn journey(plan: ModelPlan) -> List<List<Int>> {
   stops_along(plan.start, plan.order.repeat(rounds))
 }
 
-fn chord_of(pitches: [Int]) -> List<Int> {
-  List.filled_by(12, pitch => Int(pitch)).filter(pitch => pitches.has(pitch))
+fn read_chord(name: Str) -> List<Int> { played_for(name).map(pitch => Int(pitch)) }
+
+fn chosen_chord(tab: BrowserTab) -> List<Int> {
+  read_chord(tab.name_of(css(".island[aria-pressed=true]")).cut(':').0)
 }
 
 fn child_named(name: Str) -> Int { children.find(name) else panic("there's no such child") }
@@ -117,6 +126,30 @@ fn edit_plan(tab: BrowserTab, edit model: Model, step: Step) {
   model.change_to(plan)
 }
 
+fn edit_progression(tab: BrowserTab, edit model: Model, step: Step) {
+  tab.click("Progression")
+  (model.is_on_route, model.is_on_progression) = (false, true)
+  var plan = copy model.plan
+  match step {
+    :remove_chord(pick) if not plan.wish.chords.is_empty() => {
+      turn = pick % plan.wish.chords.size
+      plan.wish.chords.remove(turn)
+      tab.click(css("[aria-label^='Remove chord {turn + 1},']"))
+    }
+    :flip_come_home => {
+      plan.wish.comes_home = not plan.wish.comes_home
+      tab.click("Come home")
+    }
+    :flip_named_only => {
+      plan.wish.is_named_only = not plan.wish.is_named_only
+      tab.click("Named chords only")
+    }
+    else => {}
+  }
+
+  model.change_to(plan)
+}
+
 fn take_step(tab: BrowserTab, edit model: Model, step: Step) {
   match step {
     :undo => if model.past.pop() is some(plan) {
@@ -133,9 +166,18 @@ fn take_step(tab: BrowserTab, edit model: Model, step: Step) {
       islands = List.filled_by(cells.size, at => at).filter(at => cells[at] != "")
       at = islands[pick * islands.size / 60]
       tab.click(css("#island-{at / 12}-{at % 12}"))
-      model.is_on_route = true
+      (model.is_on_route, model.is_on_progression) = (true, false)
     }
-    :play_or_pause => tab.click(css(".play"))
+    :add_chord(pick) => {
+      take_step(tab, edit model, :choose_chord(pick))
+      var plan = copy model.plan
+      plan.wish.chords.push(chosen_chord(tab))
+      tab.click("Add to progression")
+      model.change_to(plan)
+    }
+    :remove_chord(_) | :flip_come_home | :flip_named_only | :open_progression =>
+      edit_progression(tab, edit model, step)
+    :play_or_pause => if tab.is_enabled(css(".play")) { tab.click(css(".play")) }
     :leap_on => if tab.is_enabled("One leap on") { tab.click("One leap on") }
     :slide(pick) => {
       last = number_in(tab.attribute("Place in the trip", "max") else "")
@@ -144,14 +186,30 @@ fn take_step(tab: BrowserTab, edit model: Model, step: Step) {
     :pass_time(tenths) => wait(100ms * tenths)
     else => {
       tab.click("Journey")
-      model.is_on_route = false
+      (model.is_on_route, model.is_on_progression) = (false, false)
       edit_plan(tab, edit model, step)
     }
   }
 }
 
+// The page picks one of the shortest trips, so that's checked here.
+fn progression_stops(tab: BrowserTab, plan: ModelPlan) -> List<List<Int>> {
+  expect chords_listed(tab).map(name => read_chord(name)) == plan.wish.chords
+  expect tab.is_checked("Come home") == plan.wish.comes_home
+  expect tab.is_checked("Named chords only") == plan.wish.is_named_only
+  stops = stops_along(plan.start, listed_leaps(tab))
+  :fewest(leap_count) = verdict(plan.start, plan.wish) else {
+    expect stops.size == 1 and tab.is_visible("There's no way") and tab.is_disabled("Play")
+    return stops
+  }
+
+  expect stops.size == leap_count + 1 and obeys(stops, plan.wish) and tab.is_enabled(css(".play"))
+  stops
+}
+
 // The stops of the trip that should be on show. The page picks the route, so that's checked here.
 fn expected_stops(tab: BrowserTab, model: Model) -> List<List<Int>> {
+  if model.is_on_progression { return progression_stops(tab, model.plan) }
   if not model.is_on_route {
     expect tab.count(css(".island[aria-pressed=true]")) == 0
     if tab.count(css(".journey")) == 1 { expect listed_leaps(tab) == model.plan.order }
@@ -159,8 +217,7 @@ fn expected_stops(tab: BrowserTab, model: Model) -> List<List<Int>> {
   }
 
   stops = stops_along(model.plan.start, listed_leaps(tab))
-  label = tab.name_of(css(".island[aria-pressed=true]"))
-  expect chord_of(stops[stops.size - 1]) == played_for(label.cut(':').0)
+  expect chord_of(stops[stops.size - 1]) == chosen_chord(tab)
   stops
 }
 
@@ -168,13 +225,15 @@ fn expected_stops(tab: BrowserTab, model: Model) -> List<List<Int>> {
 fn shuffled_steps(seed: Int) -> List<Step> {
   var dice = random.new(u64.wrap(seed)), steps = List<Step>()
   for _ in 0..3 {
-    picks = List.filled_by(8, _ => Pick(dice.below(60)))
+    picks = List.filled_by(10, _ => Pick(dice.below(60)))
     steps.append([
       :move_child(picks[0], picks[1]),
       :add_leap(picks[2], picks[3]),
       :remove_leap(picks[4]),
     ])
     steps.append([:one_more, :one_fewer, :undo, :redo, :choose_chord(picks[5])])
+    steps.append([:add_chord(picks[8]), :remove_chord(picks[9]), :open_progression])
+    steps.append([:flip_come_home, :flip_named_only])
     steps.append([:play_or_pause, :leap_on, :slide(picks[6]), :pass_time(picks[7])])
   }
 
@@ -186,13 +245,15 @@ fn shuffled_steps(seed: Int) -> List<Step> {
 test "whatever is pressed, the children follow the rules, and what's heard is what's shown" {
   set_time_limit(120s)
   steps = shuffled_steps(each(0..5))
-  tab = open_tab("/?plan=0.4.7-MJ.PM")
+  tab = open_tab("/?plan=0.4.7-MJ.PM_0.4.9")
   tab.set_frame_rate(2)
-  var model = Model { plan: ModelPlan { start: [0, 4, 7], order: [(0, 1), (2, 0)] } }
+  plan = ModelPlan { start: [0, 4, 7], order: [(0, 1), (2, 0)], wish: Wish { chords: [[0, 4, 9]] } }
+  var model = Model { plan, is_on_progression: true }
   for step in steps {
     before = copy model.plan
     take_step(tab, edit model, step)
-    if model.plan != before {
+    is_new_plan = model.plan.start != before.start or model.plan.order != before.order
+    if is_new_plan or (model.is_on_progression and model.plan.wish != before.wish) {
       model.is_on_route = false
       expect position(tab) == if step is :add_leap(_, _) { model.plan.order.size - 1 } else { 0 }
     }
