@@ -13,14 +13,16 @@ pub type Outlook = ready(Itinerary) | out_of_reach | chord_blocked(turn: Size) |
 pub fn outlook(atlas: Atlas, wanted: Progression) -> Outlook {
   if wanted.chords.any(chord => not atlas.routes.has(chord)) { return :out_of_reach }
 
-  match find_route(wanted, atlas.start) {
-    :route(route) => {
-      trip = Trip.along(atlas.start, route)
-      :ready(Itinerary { arrivals: arrivals_along(trip, wanted.chords), trip })
-    }
-    :stuck(reached) if reached < wanted.chords.size => :chord_blocked(reached)
-    :stuck(_) => :home_blocked
+  if find_route(wanted, atlas.start) is some(route) {
+    trip = Trip.along(atlas.start, route)
+    return :ready(Itinerary { arrivals: arrivals_along(trip, wanted.chords), trip })
   }
+
+  for turn in 0..wanted.chords.size {
+    if find_route(wanted.first(turn + 1), atlas.start) is none { return :chord_blocked(turn) }
+  }
+
+  :home_blocked
 }
 
 fn arrivals_along(trip: Trip, chords: [Chord]) -> List<Size> {

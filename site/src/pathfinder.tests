@@ -4,11 +4,14 @@ import ./plain_trips { Verdict, Wish }
 
 const first_start: Places = [0, 4, 7, 11]
 
+// The model is stuck at the first turn that has no route.
 fn verdict(start: Places, wanted: Progression) -> Verdict {
-  match find_route(wanted, start) {
-    :route(route) => :fewest(route.size)
-    :stuck(reached) => :stuck_before(reached)
+  if find_route(wanted, start) is some(route) { return :fewest(route.size) }
+  for turn in 0..wanted.chords.size {
+    if find_route(wanted.first(turn + 1), start) is none { return :stuck_before(turn) }
   }
+
+  :stuck_before(wanted.chords.size)
 }
 
 // With neither switch, with Named chords only, with Come home, and with both.

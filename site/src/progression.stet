@@ -11,6 +11,13 @@ pub data Progression {
 
 pub fn Progression.has_room(self) -> Bool { @chords.size < most_chords }
 
+// Just the first so many chords, with no way home after them.
+pub fn Progression.first(self, count: Size) -> Progression {
+  require count <= @chords.size
+
+  Progression { ..self, chords: @chords[..count], comes_home: false }
+}
+
 pub fn Progression.with_chord(self, chord: Chord) -> Progression {
   require @has_room()
   claim result == Progression { ..self, chords: result.chords }
