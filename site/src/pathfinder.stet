@@ -42,7 +42,10 @@ pub fn advance(wanted: Progression, start: Places, from: Headway, leap: Leap) ->
 
 // The headway after all these leaps, if each can be made and is allowed.
 pub spec fn headway_along(wanted: Progression, start: Places, route: [Leap]) -> Headway? {
-  claim if result is some(headway) { is_possible(wanted, start, headway) }
+  claim if result is some(headway) {
+    is_possible(wanted, start, headway)
+      and wanted.chords.get(headway.reached) != Chord.of(headway.places)
+  }
 
   last = route.last() else return stop_on(wanted, start, 0)
   from = try headway_along(wanted, start, route[..route.size - 1])
@@ -57,6 +60,9 @@ pub spec fn finishes(wanted: Progression, start: Places, route: [Leap]) -> Bool 
   headway_along(wanted, start, route) is some(headway) and is_finished(wanted, start, headway)
 }
 
+// Unlike a Route, this needn't fit in memory, so a proof can make one by joining others.
+pub spec data Ramble { leaps: List<Leap> }
+
 const headway_count = (most_chords + 1) * ways_to_stand
 
 // The search may look up over a million headways, and numbers are quicker to look up.
@@ -70,6 +76,10 @@ fn number_of(headway: Headway) -> Int {
 // far from the next, so shortest routes can't just be joined.
 pub fn find_route(wanted: Progression, start: Places) -> Route? {
   claim if result is some(route) { finishes(wanted, start, route) }
+  claim every other: Ramble {
+    if finishes(wanted, start, other.leaps) { result is not none }
+  }
+
   claim every other: Route {
     if finishes(wanted, start, other) { result is some(route) and route.size <= other.size }
   }
@@ -152,6 +162,10 @@ pub fn find_route(wanted: Progression, start: Places) -> Route? {
 
   prove every other: Route { not finishes(wanted, start, other) } by {
     nothing_gets_out(wanted, start, seen, other)
+  }
+
+  prove every other: Ramble { not finishes(wanted, start, other.leaps) } by {
+    nothing_gets_out(wanted, start, seen, other.leaps)
   }
 
   none

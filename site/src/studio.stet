@@ -49,7 +49,7 @@ pub live trip = if @page != :progression {
 } else if @outlook is :ready(found) {
   found.trip
 } else {
-  Trip.along(@start, [])
+  Trip.staying_at(@start)
 }
 
 // The globe plays what the panel is about, so a route or a progression ends when its page is

@@ -18,12 +18,14 @@ pub fn Trip.end(self) -> Places {
   @stops[@stops.size - 1]
 }
 
+pub fn Trip.staying_at(start: Places) -> Trip { Trip { stops: [start], leaps: [] } }
+
 pub fn Trip.along(start: Places, route: [Leap]) -> Trip {
   proved require all_fit(route, start.size)
   claim result.start() == start and result.leaps == route
   claim result.end() == follow(start, route)
 
-  var trip = Trip { stops: [start], leaps: [] }
+  var trip = Trip.staying_at(start)
   for at, leap in route {
     invariant trip.end() == follow(start, route[..at])
 
