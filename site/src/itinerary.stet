@@ -88,20 +88,18 @@ pub fn outlook(atlas: Atlas, wanted: Progression) -> Outlook {
 
   proof if not wanted.is_named_only {
     each_chord_in_reach_can_be_visited(atlas, wanted, wanted.chords.size)
-    ramble = Ramble { leaps: there_and_back_to_each(atlas, wanted.chords) }
-    prove finishes(wanted, atlas.start, ramble.leaps)
   }
 
   if shortest(wanted, atlas.start) is some(found) { return :ready(found) }
 
   proof no_chords_have_a_way(wanted.first(0), atlas.start)
   for turn in 0..wanted.chords.size {
+    // Every chord before this one can be got through.
     invariant has_a_way(wanted.first(turn), atlas.start)
 
     if shortest(wanted.first(turn + 1), atlas.start) is none { return :chord_blocked(turn) }
   }
 
-  prove if not wanted.comes_home { wanted.first(wanted.chords.size) == wanted }
   :home_blocked
 }
 

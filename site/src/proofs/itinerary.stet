@@ -72,15 +72,7 @@ proof fn the_search_keeps_up(other: Itinerary, wanted: Progression, start: Place
   claim headway_along(wanted, start, other.trip.leaps[..stop]) is some(headway)
     and keeps_up(other, wanted, stop, headway)
 
-  one_stop_on(wanted, other.trip, stop)
-  if stop == 0 {
-    first = stop_on(wanted, start, 0)
-    prove every turn in 0..first.reached { other.arrivals[turn] == 0 } by {
-      repeats_arrive_together(other, wanted, start, 0, turn)
-    }
-
-    prove keeps_up(other, wanted, 0, first)
-  } else {
+  if stop > 0 {
     the_search_keeps_up(other, wanted, start, stop - 1)
     if headway_along(wanted, start, other.trip.leaps[..stop - 1]) is some(from) {
       it_keeps_up_for_a_leap(other, wanted, start, stop, from)
@@ -112,15 +104,11 @@ proof fn it_keeps_up_for_a_leap(
     and keeps_up(other, wanted, stop, to)
 
   to = stop_on(wanted, other.trip.stops[stop], from.reached)
-  prove to.reached == wanted.chords.size or other.arrivals[to.reached] > stop
   if wanted.is_named_only and not is_named(Chord.of(to.places)) and other.arrivals.has(stop) {
-    prove from.reached < wanted.chords.size and other.arrivals[from.reached] == stop
     prove every turn in from.reached..to.reached { other.arrivals[turn] == stop } by {
       repeats_arrive_together(other, wanted, start, from.reached, turn)
     }
   }
-
-  prove keeps_up(other, wanted, stop, to)
 }
 
 proof fn repeats_arrive_together(
@@ -197,7 +185,6 @@ proof fn going_there(
 
   if route.size > 0 {
     going_there(wanted, start, before, route[..route.size - 1], reached)
-    prove (before + route)[..before.size + route.size - 1] == before + route[..route.size - 1]
   }
 }
 
@@ -215,8 +202,9 @@ proof fn coming_back(
 
   if route.last() is some(last) {
     earlier = route[..route.size - 1]
+
+    // Making the last leap again undoes it.
     leaps.the_same_leap_twice_restores(follow(start, earlier), last)
     coming_back(wanted, start, before + [last], earlier, reached)
-    prove before + [last] + retraced(earlier) == before + retraced(route)
   }
 }
