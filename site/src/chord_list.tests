@@ -151,3 +151,24 @@ test "the keyboard moves a chord past its twin and removes it, and never loses t
   expect chords_listed(tab) == ["G major", "C major", "F major"]
   expect tab.count(css(".progression :focus")) == 1
 }
+
+test "the keyboard works a switch, and the shortcuts still work from there" {
+  tab = open_tab(link_to(four_chords))
+  tab.press_in("Come home", "space")
+  expect tab.is_visible("19 leaps in all") and tab.is_visible("Play")
+  tab.press("ctrl+z")
+  expect tab.is_visible("15 leaps in all") and not tab.is_checked("Come home")
+  tab.press("s")
+  expect tab.is_visible("The order of leaps") and tab.is_visible("Pause")
+}
+
+test "undoing a change to the progression leaves a journey playing where it was" {
+  tab = open_tab(link_to(four_chords))
+  tab.click("Come home")
+  tab.click("Journey")
+  tab.type("Place in the trip", "6")
+  tab.click("Play")
+  tab.click("Undo")
+  expect tab.address() == link_to(four_chords)
+  expect tab.is_visible("Leap 6 of 24") and tab.is_visible("Pause")
+}

@@ -114,3 +114,14 @@ test "wherever a child is drawn, a click that slips only sounds their note" {
     }
   }
 }
+
+test "a child who's dragged out of a progression's reach stops its music" {
+  tab = open_tab("/?plan=0.4.7_0.4.9")
+  tab.click("Play")
+  carry(tab, 4, 3)
+  tab.pointer_up()
+  expect tab.is_visible("Out of reach") and tab.is_disabled("Play")
+  carry(tab, 3, 4)
+  tab.pointer_up()
+  expect tab.is_visible("3 leaps in all") and tab.is_enabled("Play")
+}

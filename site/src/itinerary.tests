@@ -37,3 +37,9 @@ test "the switch can block just the way home" {
   expect outlook(Atlas([0, 4, 7]), wanted) is :ready(found) and found.trip.leaps.size == 3
   expect outlook(Atlas([0, 4, 7]), Progression { ..wanted, comes_home: true }) == :home_blocked
 }
+
+test "the start and the homecoming may be nameless" {
+  wanted = Progression { ..through(["C major"]), comes_home: true, is_named_only: true }
+  expect outlook(Atlas([0, 4, 7, 1]), wanted) is :ready(found)
+    and found.trip.stops == [[0, 4, 7, 1], [0, 4, 7, 7], [0, 4, 7, 1]]
+}

@@ -1,17 +1,19 @@
 import random
+import ./atlas { Atlas }
+import ./itinerary
 import ./musician { played_for }
 import ./plain_trips { Verdict, Wish }
 
 const first_start: Places = [0, 4, 7, 11]
 
-// The model is stuck at the first turn that has no route.
+// What the page is told, in the model's terms.
 fn verdict(start: Places, wanted: Progression) -> Verdict {
-  if find_route(wanted, start) is some(route) { return :fewest(route.size) }
-  for turn in 0..wanted.chords.size {
-    if find_route(wanted.first(turn + 1), start) is none { return :stuck_before(turn) }
+  match itinerary.outlook(Atlas(start), wanted) {
+    :ready(found) => :fewest(found.trip.leaps.size)
+    :out_of_reach => :out_of_reach
+    :chord_blocked(turn) => :blocked(turn)
+    :home_blocked => :blocked(wanted.chords.size)
   }
-
-  :stuck_before(wanted.chords.size)
 }
 
 // With neither switch, with Named chords only, with Come home, and with both.
@@ -43,7 +45,7 @@ test "the whole trip is shortest, though its legs may not be" {
 }
 
 test "Named chords only can block a chord that's in reach" {
-  expect verdicts(first_start, ["A minor 7", "C half step"])[..2] == [:fewest(6), :stuck_before(1)]
+  expect verdicts(first_start, ["A minor 7", "C half step"])[..2] == [:fewest(6), :blocked(1)]
 }
 
 test "five children go through eight chords" {
@@ -54,7 +56,7 @@ test "five children go through eight chords" {
 }
 
 // Chords from a short ramble are near one another, and are often nameless, repeated or the start's.
-pub fn made_up(seed: Int, child_count: Int) -> (Places, Progression) {
+fn made_up(seed: Int, child_count: Int) -> (Places, Progression) {
   var dice = random.new(u64.wrap(seed))
   start = Places(List.filled_by(child_count, _ => leaps.wrap(dice.below(12))))
   choices = possible_leaps(child_count)
@@ -75,7 +77,7 @@ fn agrees_with_the_model(seed: Int, child_count: Int) -> Bool {
   verdict(start, wanted) == plain_trips.verdict(start.map(pitch => Int(pitch)), wish)
 }
 
-test "a plain model needs as many leaps, or is stuck at the same turn" (seed: Int) {
+test "a plain model needs as many leaps, or finds the same thing in the way" (seed: Int) {
   expect agrees_with_the_model(seed, 3) and agrees_with_the_model(seed, 4)
 }
 

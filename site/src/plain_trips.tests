@@ -10,7 +10,7 @@ pub data Wish {
 }
 
 // The way home counts as the turn after the last chord's.
-pub type Verdict = fewest(leap_count: Int) | stuck_before(turn: Int)
+pub type Verdict = fewest(leap_count: Int) | out_of_reach | blocked(turn: Int)
 
 pub fn chord_of(pitches: [Int]) -> List<Int> {
   List.filled_by(12, pitch => Int(pitch)).filter(pitch => pitches.has(pitch))
@@ -21,15 +21,25 @@ pub const chords_in_the_book: Set<List<Int>> = Set.of(chord_book.flat_map(((_, n
 }))
 
 pub fn verdict(start: List<Int>, wish: Wish) -> Verdict {
+  found = go_through(start, wish)
+  if found is :fewest(_) { return found }
+  if go_through(start, Wish { ..wish, is_named_only: false }) is :fewest(_) {
+    found
+  } else {
+    :out_of_reach
+  }
+}
+
+fn go_through(start: List<Int>, wish: Wish) -> Verdict {
   var costs = Map<List<Int>, Int>()
   costs[start] = 0
   for turn, chord in wish.chords {
     costs = leg(costs, wish, places => chord_of(places) == chord)
-    if costs.size == 0 { return :stuck_before(turn) }
+    if costs.size == 0 { return :blocked(turn) }
   }
 
   if wish.comes_home { costs = leg(costs, wish, places => places == start) }
-  :fewest(costs.values().min() else return :stuck_before(wish.chords.size))
+  :fewest(costs.values().min() else return :blocked(wish.chords.size))
 }
 
 // Whether these stops have the chords in order, and keep to both switches.

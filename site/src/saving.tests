@@ -64,3 +64,9 @@ test "the file has the chosen pattern and tempo, from the start, and the music g
   wait(2s)
   expect tab.is_visible("Leap 2 of 2") and Speaker.hush.calls.size == hushes
 }
+
+test "an empty progression saves its start as one bar" {
+  tab = open_tab("/")
+  tab.click("Progression")
+  expect saved(tab).chord_names() == ["C major 7"]
+}
