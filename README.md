@@ -6,7 +6,7 @@ Three to five children stand on a globe whose equator has the twelve pitches. Wh
 - **Under Journey,** set where each child starts, or drag them round the globe. Press a friend's name to add a leap, up to twelve, and drag the leaps to reorder them.
 - **Under Atlas,** see every chord that can be reached from this start. Choose one, and the children take a shortest way there.
 - **Under Progression,** put in order the chords that you've added from the atlas, and the children take a shortest trip through them all.
-- **Save as MIDI** takes the trip on show into other music software.
+- **Save as MIDI,** beside Copy a link, takes the trip on show into other music software.
 - On a phone, a small globe beside Play shows the leaps of a route or a progression.
 - The address holds the start, the order and the progression, so a reload keeps them and a link shares them. A link with a progression opens on its page. The tempo, the arpeggio and the instrument aren't kept. Press `?` for the keys.
 
@@ -30,6 +30,10 @@ It's written in Stet, whose pages are experimental. It has only been tried in Ch
 - **Named chords only** allows no passing stop on a chord with no common name. The start, the homecoming and each chosen chord in its turn may be nameless.
 - A new start or order keeps the progression. If there's then no way, the page marks each chord that's out of reach, or else names the first chord, or the way home, that Named chords only blocks. There's nothing to play or save, and the children wait at the start.
 - Each change to the chords or the switches is a step for Undo, and starts the progression's trip again. A tour or a surprise turns from this page to Journey.
+- A journey or a route plays on through a change to the progression, or the undoing of one. Turning to or from the Progression page stops the music, and the children go back to the start.
+- A nameless chord that's chosen twice running is reached once, so it doesn't allow a second stop on that chord.
+- An empty progression is a trip with no leaps, so Play sounds the start, and it saves as one bar. Clear leaves the switches alone, and a link with switches but no chords opens on Journey.
+- A link whose progression is damaged is refused whole, plan and all.
 
 ## MIDI files
 
@@ -38,6 +42,7 @@ Save as MIDI writes the trip on show to leapfrog.mid, once through from its star
 - Each stop is a bar of 4/4, with a marker that names its chord. A trip that goes round leaves out its last stop, and a trip with no leaps is one bar.
 - One track has the arpeggio as eight eighth notes, in the chosen pattern, and another has the bass as a whole note. There's no chime.
 - Quarter notes a minute are four times the chords a minute.
+- Markers write ♯ and ♭ as # and b, since a MIDI file can't say how its text is encoded. The file doesn't choose an instrument.
 
 ## Its rules
 
@@ -56,23 +61,29 @@ These hold for every start of three to five children.
 | Making the atlas and its map always ends, and never panics. | atlas.stet, chart.stet |
 | Each stop of a journey or a route is one leap on from the stop before. | trips.stet |
 | A journey repeats its order, always comes home, and ends with the first round that does. | trips.stet, rounds.stet |
+| A progression's trip is made of true leaps, reaches every chosen chord in order at the stop that's marked, and obeys both switches. No shorter trip does that. | itinerary.stet, pathfinder.stet |
+| There's said to be no way only when there's none. If every chord is in reach, it's Named chords only that's in the way, and the chord or the way home that's named is the first that it blocks. Finding the answer always ends, and never panics. | itinerary.stet |
+| A trip is written out as a bar for each stop, less the last if it goes round. Each bar has all of its stop's pitches and no others, and its arpeggio and its bass each fill it exactly. | bars.stet |
 | An arpeggio, a whole bar with its bass and chime, and a strum each have all of their chord's pitches, and no others. | arpeggio.stet, score.stet |
 | Moving a child's start, or adding, removing or moving a leap, changes nothing else. A newcomer gets a free pitch, and a child who leaves takes away just the leaps that they were in. | plan.stet |
-| Reading a link's plan never panics, whatever is in it. | links.stet |
+| Adding, removing or moving a progression's chord changes nothing else. | progression.stet |
+| Reading a link never panics, whatever is in it. | links.stet |
 
 ### Where the proofs stop
 
 The proofs are about values, and don't cover running out of memory or time. Unless the table says otherwise, they're about calls that return. These are only tested:
 
-- **What's drawn.** Page tests read back the globe, the ribbon and the lists. For several starts, they read every cell of the map by its headings, and compare it with a plain search of their own. The order of the map's rows and its arrow keys are tested by example, and so is keeping the focus in sight in a narrow window.
+- **What's drawn.** Page tests read back the globe, the small globe, the ribbon and the lists, with a progression's marks. For several starts, they read every cell of the map by its headings, and compare it with a plain search of their own. The order of the map's rows and its arrow keys are tested by example, and so are how its rows' names break, and keeping the focus and the small globe in sight in a narrow window.
 - **Which chord is shown and played, and when.** session.tests takes random steps on the page and on a plain model, and compares the two after each. Tests by example cover the tempo, Pause, Undo, dragging and held keys.
-- **Names.** musician.tests is a chord book, spelled by letter. Read by that book, each of the 4,095 chords' names gives back just its pitches. A new title needs a line there.
+- **Names.** musician.tests is a chord book, spelled by letter. Read by that book, each of the 4,095 chords' names gives back just its pitches. A new title needs a line there. The proofs about Named chords only take it on trust which chords have a name, and that's compared with the book for every chord.
+- **A progression's numbers and speed.** The proofs say what a trip has to do in this program's words, so plain_trips.tests is a second, slow search to compare with. test/largest.mjs times five children and eight chords in the built page, where an answer takes 0.1 to 0.2 s.
+- **A MIDI file's bytes.** The proofs stop at the bars. sequencer.tests reads the files back, to check each note's key and time, the markers, the tempo, and which trip was saved. No other music software has opened one.
 - **The sound.** The proofs say which pitches are in a bar, but not when they come, or which of them the bass and the chime take. test/sound.mjs plays the built page in Chromium, records its output, and measures each instrument's tuning, the arpeggio's notes and timing, the bass, the chime, the fade on Pause, clipping, and going on after a phone call or a laptop's sleep. It also checks that quick gestures don't overwork the browser, and that notes don't pile up while it withholds sound. The recording is made by an offline context on a simulated clock, with calls and the rules on autoplay imitated, so no real phone or loudspeaker is tried. No test can say whether it sounds good.
-- **Links and edits.** That a link reads back as its plan, that the copied link is to the plan on show, and that the search for a newcomer's pitch ends.
+- **Links and edits.** That a link reads back as its plan and progression, that the copied link is to what's on show, and that the search for a newcomer's pitch ends.
 
 ### What's checked as it runs
 
-A plan has three to five children and up to twelve leaps, each between two of its own children. That's part of its type, so code that made any other plan would panic. The buttons don't offer one, and a link that asks for one is refused.
+A plan has three to five children and up to twelve leaps, each between two of its own children. A progression has up to eight chords. That's part of their types, so code that made any other would panic. The buttons don't offer one, and a link that asks for one is refused.
 
 ## Where the brief was silent
 
@@ -87,9 +98,10 @@ A plan has three to five children and up to twelve leaps, each between two of it
 
 ## The code
 
-The files in the table have no page in them, and nor do chords, tours and stage. The state is in studio.stet (the plan), player.stet (the place in the trip) and grip.stet (a drag). synth.stet makes the sound, behind the port in speaker.stet, and app.stet puts the views together.
+The files in the table have no page in them, and nor do chords, midi, sketch, stage, tours and twins. The state is in studio.stet (the plan, the progression and the open page), player.stet (the place in the trip) and grip.stet (a drag). synth.stet makes the sound, behind the port in speaker.stet, and app.stet puts the views together.
 
 The page uses Stet's look, icons, data_table, sortable, undo, tabs, menus, dialog, toasts, tooltips and shortcuts. It leaves out these parts:
 - extra/sortable/dragging, for the children. It has a finger rest before it lifts something, and here a child should follow at once.
 - extra/data_table/grid and widgets/list_keys, for the map's arrow keys. The grid is for selecting and editing cells, and list_keys goes along one line. Here the arrows go both ways, to the nearest chord across empty cells.
+- toasts, for saying that a chord was added. One would cover the button that adds the next.
 - `sound`, which fills samples on the audio thread. The browser's oscillators already keep time there, and need no https.

@@ -14,6 +14,8 @@ pub fn Progression.has_room(self) -> Bool { @chords.size < most_chords }
 // Just the first so many chords, with no way home after them.
 pub fn Progression.first(self, count: Size) -> Progression {
   require count <= @chords.size
+  claim result.chords == @chords[..count] and not result.comes_home
+  claim result.is_named_only == @is_named_only
 
   Progression { ..self, chords: @chords[..count], comes_home: false }
 }
