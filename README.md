@@ -6,9 +6,10 @@ Three to five children stand on a globe whose equator has the twelve pitches. Wh
 - **Under Journey,** set where each child starts, or drag them round the globe. Press a friend's name to add a leap, up to twelve, and drag the leaps to reorder them.
 - **Under Atlas,** see every chord that can be reached from this start. Choose one, and the children take a shortest way there.
 - **Under Progression,** put in order the chords that you've added from the atlas, and the children take a shortest trip through them all.
+- **Bass,** beside the arpeggio and the instrument, plays each chord's root, or goes from root to fifth.
 - **Save as MIDI,** beside Copy a link, takes the trip on show into other music software.
 - On a phone, a small globe beside Play shows the leaps of a route or a progression.
-- The address holds the start, the order and the progression, so a reload keeps them and a link shares them. A link with a progression opens on its page. The tempo, the arpeggio and the instrument aren't kept. Press `?` for the keys.
+- The address holds the start, the order and the progression, so a reload keeps them and a link shares them. A link with a progression opens on its page. The tempo, the arpeggio, the instrument and the bass aren't kept. Press `?` for the keys.
 
 It's written in Stet, whose pages are experimental. It has only been tried in Chromium.
 
@@ -16,6 +17,10 @@ It's written in Stet, whose pages are experimental. It has only been tried in Ch
     stet prove          # proves the claims
     stet test           # runs the tests, some of them in Chromium. With --scripts, it tries the built page too
     stet release        # writes the site to site/dist
+
+## A question for the owner
+
+**What should Root and fifth play under a chord that has no perfect fifth?** Seven semitones above the root of B diminished is F♯, where no child stands, and a bar may sound only its chord's pitches. That rule is kept, so for now the bass takes the chord's own fifth, or else the root again, as [The bass](#the-bass) says.
 
 ## Limits
 
@@ -35,12 +40,20 @@ It's written in Stet, whose pages are experimental. It has only been tried in Ch
 - An empty progression is a trip with no leaps, so Play sounds the start, and it saves as one bar. Clear leaves the switches alone, and a link with switches but no chords opens on Journey.
 - A link whose progression is damaged is refused whole, plan and all.
 
+## The bass
+
+- **Root** strikes the chord's root as each bar begins, on a key from D2 to C♯3. It's chosen at first.
+- **Root and fifth** does that too, and halfway through the bar, with the arpeggio's fifth note, strikes the fifth above that root.
+- The bass never leaves the chord. If no child stands on the perfect fifth, it takes the diminished fifth, or else the augmented fifth, or else the root's key again. So it plays B and F under B diminished, C and A♭ under C augmented, and C twice under C major 7, no 5.
+- The choice goes for every bar that's played or saved. A strum has no bass.
+- Like a new arpeggio, a change is heard from the next bar whose leaper hasn't yet taken off. It doesn't stop the music, and isn't a step for Undo.
+
 ## MIDI files
 
 Save as MIDI writes the trip on show to leapfrog.mid, once through from its start, and playback goes on.
 
 - Each stop is a bar of 4/4, with a marker that names its chord. A trip that goes round leaves out its last stop, and a trip with no leaps is one bar.
-- One track has the arpeggio as eight eighth notes, in the chosen pattern, and another has the bass as a whole note. There's no chime.
+- One track has the arpeggio as eight eighth notes, in the chosen pattern, and another has the bass as a whole note, or as two half notes with Root and fifth. There's no chime.
 - Quarter notes a minute are four times the chords a minute.
 - Markers write ♯ and ♭ as # and b, since a MIDI file can't say how its text is encoded. The file doesn't choose an instrument.
 
