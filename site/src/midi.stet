@@ -19,7 +19,7 @@ pub fn write(bars: [Bar], tempo: Tempo) -> List<u8> {
   tracks = [
     conductor(bars, tempo),
     part("Arpeggio", 0, bars.flat_map(bar => bar.arpeggio)),
-    part("Bass", 1, bars.map(bar => bar.bass)),
+    part("Bass", 1, bars.flat_map(bar => bar.bass)),
   ]
 
   var header = List<u8>()

@@ -8,11 +8,11 @@ import ./trips { Trip }
 import ./names
 
 fn saved(trip: Trip, goes_round: Bool, style: Style = Style {}) -> Song {
-  read_song(write(bars_of(trip, goes_round, style.pattern), style.tempo))
+  read_song(write(bars_of(trip, goes_round, style), style.tempo))
 }
 
 test "one bar is these very bytes" {
-  file = write(bars_of(Trip.along([0, 4, 7], []), false, :rolling), 30)
+  file = write(bars_of(Trip.along([0, 4, 7], []), false, Style {}), 30)
   expect codec.hex(file[..61])
     == "4d546864000000060001000301e0"
       + "4d54726b0000001f"
@@ -43,11 +43,12 @@ test "each bar that's read back has its stop's pitches, on the keys that the pag
 ) {
   trip = Trip.along(start, any_leaps.filter(leap => leap.fits(start.size)))
   song = saved(trip, false, style)
+  bass_notes = if style.bass is :root { 1 } else { 2 }
   expect song.time_signatures == ["4/4"] and song.markers.size == trip.stops.size
   expect song.tracks.map(track => (copy track.name, track.notes.size, track.length)) == [
     ("", 0, 8 * trip.stops.size),
     ("Arpeggio", 8 * trip.stops.size, 8 * trip.stops.size),
-    ("Bass", trip.stops.size, 8 * trip.stops.size),
+    ("Bass", bass_notes * trip.stops.size, 8 * trip.stops.size),
   ]
 
   for bar, places in trip.stops {
@@ -65,7 +66,16 @@ test "each bar that's read back has its stop's pitches, on the keys that the pag
       until: from + beat + 1,
     })
 
-    expect sounding[8..] == [Played { key: heard[8].key, from, until }]
+    expect sounding[8..] == match style.bass {
+      :root => [Played { key: heard[8].key, from, until }]
+      :root_and_fifth => [
+        Played { key: heard[8].key, from, until: from + 4 },
+        Played { key: heard[9].key, from: from + 4, until },
+      ]
+    }
+
+    expect heard[8..].map(note => note.delay)
+      == sounding[8..].map(note => style.beat_length() * (note.from - from))
     expect song.markers[bar] == (from, names.chord_name(places).replace("♯", "#").replace("♭", "b"))
   }
 }

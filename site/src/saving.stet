@@ -16,7 +16,7 @@ pub view SaveButton() {
 }
 
 fn save() {
-  written = bars_of(studio.trip, studio.goes_round, player.style.pattern)
+  written = bars_of(studio.trip, studio.goes_round, player.style)
   Files.download(
     Files.from_bytes("leapfrog.mid", "audio/midi", midi.write(written, player.style.tempo))
   )

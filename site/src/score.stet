@@ -1,14 +1,18 @@
 // Says which notes are played for a chord, and when.
 import ./arpeggio { Key, Pattern, beats_in_bar, key_from, pitch_of }
-import ./chords { Chord }
+import ./bass { Bass, bass_line }
 import ./leaps { Pitch, Places }
-import ./names
 import ./speaker { Instrument, Note }
 
 // Each chord lasts one bar, so the tempo counts chords.
 pub type Tempo = Int where 16 <= it <= 80
 
-pub data Style { tempo: Tempo = 36, pattern: Pattern = :rolling, instrument: Instrument = :harp }
+pub data Style {
+  tempo: Tempo = 36,
+  pattern: Pattern = :rolling,
+  instrument: Instrument = :harp,
+  bass: Bass = :root,
+}
 
 pub fn Style.bar_length(self) -> Duration { 1m / @tempo }
 
@@ -19,13 +23,6 @@ spec fn sounds_just(notes: [Note], places: Places) -> Bool {
   (every note in notes { places.has(pitch_of(note.key)) }) and every pitch in places {
     any note in notes { pitch_of(note.key) == pitch }
   }
-}
-
-// The bass holds the chord's root.
-pub fn bass_key(places: Places) -> Key {
-  claim places.has(pitch_of(result))
-
-  key_from(38, names.spell(Chord.of(places)).root)
 }
 
 // A bar that begins after `delay`. If it begins with a landing, that note rings out above it.
@@ -42,7 +39,11 @@ pub fn bar(places: Places, landed_on: Pitch?, style: Style, delay: Duration) -> 
     })
   }
 
-  notes.push(Note { key: bass_key(places), voice: :bass, delay })
+  for at, key in bass_line(places, style.bass) {
+    beat = at * style.bass.beats_a_note
+    notes.push(Note { key, voice: :bass, delay: delay + style.beat_length() * beat })
+  }
+
   if landed_on is some(pitch) {
     notes.push(Note { key: key_from(76, pitch), voice: :chime, delay })
   }

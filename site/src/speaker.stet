@@ -7,7 +7,7 @@ pub table Instrument | label: Str {
   marimba            | "Marimba"
 }
 
-// The bass holds the chord's root, and the chime marks the note that a leaper has landed on.
+// The bass plays under the arpeggio, and the chime marks the note that a leaper has landed on.
 pub type Voice = lead(Instrument) | bass | chime
 
 pub data Note { key: Key, voice: Voice, delay: Duration = 0s }

@@ -1,0 +1,34 @@
+// Says which keys the bass plays under a chord.
+import ./arpeggio { Key, beats_in_bar, key_from, pitch_of }
+import ./chords { Chord }
+import ./leaps { Places }
+import ./names
+
+pub table Bass   | label: Str       | beats_a_note: Int {
+  root           | "Root"           | beats_in_bar
+  root_and_fifth | "Root and fifth" | beats_in_bar / 2
+}
+
+// The bar's keys, in order.
+pub fn bass_line(places: Places, bass: Bass) -> List<Key> {
+  claim result.size == if bass is :root { 1 } else { 2 }
+  claim pitch_of(result[0]) == names.spell(Chord.of(places)).root and 38 <= result[0] <= 49
+  claim if bass is :root_and_fifth and places.has(leaps.wrap(result[0] + 7)) {
+    result[1] == result[0] + 7
+  }
+
+  // The bass never clashes with the chord.
+  claim every key in result { places.has(pitch_of(key)) }
+
+  root = key_from(38, names.spell(Chord.of(places)).root)
+  match bass {
+    :root => [root]
+    :root_and_fifth => [root, fifth_above(root, places)]
+  }
+}
+
+// A chord with no perfect fifth may have a diminished or an augmented one. If it has none of them,
+// the root is struck again.
+fn fifth_above(root: Key, places: Places) -> Key {
+  [root + 7, root + 6, root + 8].first_where(key => places.has(pitch_of(key))) else root
+}
