@@ -14,16 +14,21 @@
 
 .play { width: 6.5rem; height: 2.75rem; border-radius: 2rem; font-size: 1rem; font-weight: 700; }
 
-.settings { gap: 0.6rem; }
+.settings { flex-wrap: wrap; align-items: stretch; justify-content: center; gap: 0.35rem 0.6rem; }
+.settings label { grid-template-rows: auto 1fr; align-items: center; gap: 0; }
+.settings span { color: var(--muted-foreground); font-size: 0.75rem; }
 .settings select { width: auto; }
 .settings input { width: 100%; min-width: 0; }
-.settings label { width: 8.5rem; gap: 0; color: var(--muted-foreground); font-size: 0.75rem; }
+.tempo { width: 8.5rem; }
 
-@media (62rem <= width < 75rem) {
+@media (62rem <= width < 80rem) {
   .transport { gap: 0; }
   .play { width: 5.5rem; height: 2.4rem; }
+}
+
+@media (62rem <= width < 84rem) {
   .settings { gap: 0.35rem; }
-  .settings label { width: 6.6rem; white-space: nowrap; }
+  .tempo { width: 6.9rem; white-space: nowrap; }
 }
 
 /* The globe scrolls out of sight on a narrow screen, so Pause stays within reach. */
@@ -45,6 +50,9 @@
   .caption { min-height: 3em; align-content: center; font-size: 1.05rem; }
 }
 
-@media (width < 22rem) {
-  .settings { flex-wrap: wrap; justify-content: center; }
+/* On a phone, the settings go two to a row. */
+@media (width < 33rem) {
+  .settings { display: grid; flex: 1; grid-template-columns: 1fr 1fr; }
+  .settings select,
+  .tempo { width: 100%; }
 }

@@ -1,6 +1,7 @@
 // The controls under the globe.
 import icons { Icon }
 import ./arpeggio { Pattern }
+import ./bass { Bass }
 import ./icon_button { IconButton }
 import ./leaps { Leap, Places }
 import ./names { child_name, pitch_name }
@@ -54,7 +55,7 @@ pub view Transport() {
 
 pub view SoundSettings() {
   <div class="settings">
-    <label>
+    <label class="tempo">
       <span>"{player.style.tempo} chords a minute"</span>
       <input
         type="range"
@@ -65,21 +66,37 @@ pub view SoundSettings() {
         on.input={player.set_style(Style { ..player.style, tempo: value })}
       />
     </label>
-    <select
-      aria-label="Arpeggio"
-      value={player.style.pattern}
-      on.change={player.set_style(Style { ..player.style, pattern: value })}
-    >
-      for pattern in Pattern.all { <option value={pattern.name}>{pattern.label}</option> }
-    </select>
-    <select
-      aria-label="Instrument"
-      value={player.style.instrument}
-      on.change={player.set_style(Style { ..player.style, instrument: value })}
-    >
-      for instrument in Instrument.all {
-        <option value={instrument.name}>{instrument.label}</option>
-      }
-    </select>
+    <label>
+      <span>"Arpeggio"</span>
+      <select
+        aria-label="Arpeggio"
+        value={player.style.pattern}
+        on.change={player.set_style(Style { ..player.style, pattern: value })}
+      >
+        for pattern in Pattern.all { <option value={pattern.name}>{pattern.label}</option> }
+      </select>
+    </label>
+    <label>
+      <span>"Instrument"</span>
+      <select
+        aria-label="Instrument"
+        value={player.style.instrument}
+        on.change={player.set_style(Style { ..player.style, instrument: value })}
+      >
+        for instrument in Instrument.all {
+          <option value={instrument.name}>{instrument.label}</option>
+        }
+      </select>
+    </label>
+    <label>
+      <span>"Bass"</span>
+      <select
+        aria-label="Bass"
+        value={player.style.bass}
+        on.change={player.set_style(Style { ..player.style, bass: value })}
+      >
+        for bass in Bass.all { <option value={bass.name}>{bass.label}</option> }
+      </select>
+    </label>
   </div>
 }

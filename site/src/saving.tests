@@ -1,6 +1,7 @@
+import codec
 import test_tabs { BrowserTab, css, open_tab, wait }
 import ./helpers { Listener, chords_heard, link_to }
-import ./sequencer { Song, read_song }
+import ./sequencer { Played, Song, read_song }
 import ./speaker { Speaker }
 
 with test_tabs, Speaker = Listener {}
@@ -69,4 +70,55 @@ test "an empty progression saves its start as one bar" {
   tab = open_tab("/")
   tab.click("Progression")
   expect saved(tab).chord_names() == ["C major 7"]
+}
+
+// A progression of A minor 7 alone, as the page saved it before there was a choice of bass.
+const saved_with_roots = "4d546864000000060001000301e0"
+  + "4d54726b0000002f00ff58040402180800ff5103065b9b"
+  + "00ff060943206d616a6f7220378f00ff060941206d696e6f7220378f00ff2f00"
+  + "4d54726b000000a000ff0308417270656767696f"
+  + "00903c508170803c50009040508170804050009043508170804350009047508170804750"
+  + "009048508170804850009047508170804750009043508170804350009040508170804050"
+  + "00903c508170803c50009040508170804050009043508170804350009045508170804550"
+  + "009048508170804850009045508170804550009043508170804350009040508170804050"
+  + "00ff2f00"
+  + "4d54726b0000001e00ff030442617373009130508f0081305000912d508f00812d5000ff2f00"
+
+test "Root and fifth saves as half notes, and Root saves just as it always did" {
+  tab = open_tab(link_to(["A minor 7"]))
+  tab.type("Bass", "Root and fifth")
+  lively = saved(tab)
+  expect lively.tracks[2].notes == [
+    Played { key: 48, from: 0, until: 4 },
+    Played { key: 55, from: 4, until: 8 },
+    Played { key: 45, from: 8, until: 12 },
+    Played { key: 52, from: 12, until: 16 },
+  ]
+
+  tab.type("Bass", "Root")
+  var plain = saved(tab)
+  expect codec.hex(tab.downloads()[1].body) == saved_with_roots
+  plain.tracks[2].notes = lively.tracks[2].notes
+  expect plain == lively
+}
+
+test "Falling thirds saves with two bass notes in each of its bars" {
+  tab = open_tab("/")
+  tab.type("Bass", "Root and fifth")
+  song = saved(tab)
+  (chord_names, keys) = (song.chord_names(), song.keys("Bass"))
+  expect chord_names.size == 24 and keys.size == 48
+  under = Map.of(
+    List.filled_by(24, bar => bar),
+    bar => (chord_names[bar], (keys[2 * bar], keys[2 * bar + 1])),
+  )
+  expect under.values().min() == (38, 45) and under.get("D major 7") == (38, 45)
+  expect under.values().max() == (49, 56) and under.get("C# minor 7") == (49, 56)
+}
+
+test "children with no leaps to make save one bar, over their chord's root" {
+  tab = open_tab("/?plan=4.9.0")
+  tab.type("Bass", "Root and fifth")
+  song = saved(tab)
+  expect song.chord_names() == ["A minor"] and song.keys("Bass") == [45, 52]
 }
