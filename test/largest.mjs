@@ -40,24 +40,30 @@ for (const [title, lastChord, expected] of [
   })
 }
 
-test("the long way home is saved whole", { timeout: 60_000 }, async () => {
-  await tab.visit(`${site.address}/?plan=0.2.4.7.9-MR.MT.RJ.JP.PT.TM.TP`)
-  const bytes = await tab.run(async () => {
-    // This keeps the file, and not the browser.
-    const made = new Promise(resolve => { URL.createObjectURL = file => (resolve(file), "#") })
-    HTMLAnchorElement.prototype.click = () => {}
-    while (!document.querySelector(".tools")) await new Promise(requestAnimationFrame)
-    document.querySelector("[aria-label='Save as MIDI']").click()
-    const file = await made
-    return [...new Uint8Array(await file.arrayBuffer())]
+for (const [bass, bassNotes] of [["root", 560], ["root_and_fifth", 1120]]) {
+  test(`the long way home is saved whole, with the bass on ${bass}`, { timeout: 60_000 }, async () => {
+    await tab.visit(`${site.address}/?plan=0.2.4.7.9-MR.MT.RJ.JP.PT.TM.TP`)
+    const bytes = await tab.run(async bass => {
+      // This keeps the file, and not the browser.
+      const made = new Promise(resolve => { URL.createObjectURL = file => (resolve(file), "#") })
+      HTMLAnchorElement.prototype.click = () => {}
+      while (!document.querySelector(".tools")) await new Promise(requestAnimationFrame)
+      const choice = document.querySelector("[aria-label=Bass]")
+      choice.value = bass
+      choice.dispatchEvent(new Event("change", { bubbles: true }))
+      document.querySelector("[aria-label='Save as MIDI']").click()
+      const file = await made
+      return [...new Uint8Array(await file.arrayBuffer())]
+    }, bass)
+
+    const file = Buffer.from(bytes), chunks = []
+    let at = 0
+    for (; at < file.length; at += 8 + file.readUInt32BE(at + 4)) {
+      chunks.push(file.toString("latin1", at, at + 4))
+    }
+
+    assert.deepEqual([at, ...chunks], [file.length, "MThd", "MTrk", "MTrk", "MTrk"])
+    assert.equal(file.toString("latin1").split("\xff\x06").length - 1, 560, "each bar has a marker")
+    assert.equal(file.toString("latin1").split("\x00\x91").length - 1, bassNotes)
   })
-
-  const file = Buffer.from(bytes), chunks = []
-  let at = 0
-  for (; at < file.length; at += 8 + file.readUInt32BE(at + 4)) {
-    chunks.push(file.toString("latin1", at, at + 4))
-  }
-
-  assert.deepEqual([at, ...chunks], [file.length, "MThd", "MTrk", "MTrk", "MTrk"])
-  assert.equal(file.toString("latin1").split("\xff\x06").length - 1, 560, "each bar has a marker")
-})
+}

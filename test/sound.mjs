@@ -11,6 +11,7 @@ const tab = await openTab(readFileSync(new URL("booth.js", import.meta.url), "ut
 after(() => Promise.all([tab.close(), site.close()]))
 
 const instruments = ["harp", "music_box", "marimba"]
+const basses = ["root", "root_and_fifth"]
 
 // A peak that's easily heard is 26 dB below full scale, and one that isn't heard is 60 dB below.
 const audible = 0.05
@@ -114,6 +115,38 @@ test("an arpeggio rolls in time, over its root, and a leap lands with a chime", 
   }
 })
 
+// Falling thirds begins on C major 7, whose bass is C3 and G3. Its arpeggio keeps above them.
+const slowTwoStep = { plan: "0.4.7.11-RJ.PM.JR.MP", seconds: 4, Tempo: 16, Bass: "root_and_fifth" }
+
+test("the bass's fifth is heard half a bar after its root, and as strongly", async () => {
+  const sound = await record(slowTwoStep, async () => {
+    await leadIn()
+    await click("Play")
+    await wait(2.5)
+  })
+
+  const start = sound.timeStruck(keyNamed("C4"), 1), halfway = start + 1.875
+  const struck = [start, halfway].map(time => sound.keyStruckAt(time, 21, keyNamed("A3")))
+  assert.deepEqual(struck.map(keyName), ["C3", "G3"])
+
+  const late = sound.timeStruck(keyNamed("G3"), halfway) - halfway
+  assert.ok(Math.abs(late) <= 0.02, `the fifth is ${late} s late`)
+
+  const [root, fifth] = [start, halfway].map((time, at) => sound.between(time, time + 0.2).strength(struck[at]))
+  assert.ok(root / 2 < fifth && fifth < root * 2, `the root's strength is ${root}, and the fifth's ${fifth}`)
+})
+
+test("after a Pause early in the bar, its fifth is never heard", async () => {
+  const sound = await record(slowTwoStep, async () => {
+    await click("Play")
+    await wait(1)
+    await click("Pause")
+  })
+
+  assert.ok(sound.between(0, 1).peak() > audible)
+  assert.ok(sound.between(1.8, 2.4).strength(keyNamed("G3")) < silent)
+})
+
 test("Pause fades the sound and drops the notes to come, and Play is heard again", async () => {
   // By 1.3 s a child is in the air, and the bar that's due at 2 s has gone to the synthesizer.
   const sound = await record({ plan: "0.4.7-MJ", seconds: 4.5, Tempo: 30 }, async () => {
@@ -156,12 +189,14 @@ test("a note starts without a click and dies away, and a marimba's dies soonest"
 test("five children at the fastest tempo don't clip", async () => {
   for (const Instrument of instruments) {
     const plan = "0.4.7.11.2-MP.PT.TJ.JR.TR.RJ"
-    const sound = await record({ plan, seconds: 4, Tempo: 80, Instrument }, async () => {
-      await click("Play")
-      await wait(3.5)
-    })
+    for (const Bass of basses) {
+      const sound = await record({ plan, seconds: 4, Tempo: 80, Instrument, Bass }, async () => {
+        await click("Play")
+        await wait(3.5)
+      })
 
-    assert.ok(audible < sound.peak() && sound.peak() < 1, `${Instrument}: ${sound.peak()}`)
+      assert.ok(audible < sound.peak() && sound.peak() < 1, `${Instrument}, ${Bass}: ${sound.peak()}`)
+    }
   }
 })
 
@@ -212,16 +247,18 @@ const tonesAtWork = () => tab.run(() => booth.tonesAtWork())
 const mostTones = 300
 
 test("sliding along the ribbon doesn't overwork the browser", async () => {
-  await record({ plan: longJourney, seconds: 1.5 }, async () => {
-    await click("Play")
-    for (let stop = 1; stop <= 60; stop++) {
-      await set("Place in the trip", stop)
-      await wait(0.016)
-    }
+  for (const Bass of basses) {
+    await record({ plan: longJourney, seconds: 1.5, Bass }, async () => {
+      await click("Play")
+      for (let stop = 1; stop <= 60; stop++) {
+        await set("Place in the trip", stop)
+        await wait(0.016)
+      }
 
-    const tones = await tonesAtWork()
-    assert.ok(0 < tones && tones <= mostTones, `${tones} tones are at work`)
-  })
+      const tones = await tonesAtWork()
+      assert.ok(0 < tones && tones <= mostTones, `${tones} tones are at work, with ${Bass}`)
+    })
+  }
 })
 
 // The ways of making sound that someone can repeat quickly. Each is told how many came before it.
