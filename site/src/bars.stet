@@ -1,7 +1,7 @@
 // Writes a trip out as bars of music, to be saved.
 import ./arpeggio { Key, beats_in_bar, pitch_of }
 import ./bass { bass_line }
-import ./leaps { Places }
+import ./leaps { Pitch, Places }
 import ./names
 import ./score { Style }
 import ./trips { Trip }
@@ -44,11 +44,43 @@ pub fn bars_of(trip: Trip, goes_round: Bool, style: Style) -> List<Bar> {
 fn bar_of(places: Places, style: Style) -> Bar {
   claim result.sounds_just(places)
 
+  Bar(
+    names.chord_name(places),
+    arpeggio.arpeggio(places, style.pattern),
+    bass_line(places, style.bass),
+  )
+}
+
+// Each part's keys share the bar evenly.
+fn Bar.new(chord_name: Text, arpeggio: [Key], bass: [Key]) -> Bar {
+  require arpeggio.size == beats_in_bar and bass.size is 1 | 2
+
   Bar {
-    chord_name: names.chord_name(places),
-    arpeggio: arpeggio.arpeggio(places, style.pattern)
-      .map(key => Tone { key, ticks: ticks_per_beat }),
-    bass: bass_line(places, style.bass)
-      .map(key => Tone { key, ticks: style.bass.beats_a_note * ticks_per_beat }),
+    chord_name,
+    arpeggio: arpeggio.map(key => Tone { key, ticks: ticks_per_beat }),
+    bass: bass.map(key => Tone { key, ticks: ticks_per_bar / bass.size }),
+  }
+}
+
+// A saved bar's bass has the keys that the page plays for its stop, at the same places in the bar.
+pub proof fn the_saved_bass_is_the_played_bass(
+  trip: Trip,
+  goes_round: Bool,
+  style: Style,
+  stop: Int,
+  landed_on: Pitch?,
+  downbeat: Duration,
+) {
+  require 0 <= stop < bars_of(trip, goes_round, style).size
+  require if landed_on is some(pitch) { trip.stops[stop].has(pitch) }
+
+  spec saved = bars_of(trip, goes_round, style)[stop].bass
+  spec played =
+    score.bar(trip.stops[stop], landed_on, style, downbeat).filter(note => note.voice == :bass)
+  claim played.size == saved.size
+  claim every at, note in played {
+    note.key == saved[at].key
+      and note.delay
+        == downbeat + style.beat_length() * (saved[..at].sum(tone => tone.ticks) / ticks_per_beat)
   }
 }

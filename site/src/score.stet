@@ -30,6 +30,12 @@ pub fn bar(places: Places, landed_on: Pitch?, style: Style, delay: Duration) -> 
   proved require if landed_on is some(pitch) { places.has(pitch) }
   claim sounds_just(result, places)
 
+  // The bass strikes as the bar begins, and any second note comes four of its eight beats later.
+  spec struck = result.filter(note => note.voice == :bass)
+  claim struck.map(note => note.key) == bass_line(places, style.bass)
+  claim struck[0].delay == delay
+  claim if style.bass is :root_and_fifth { struck[1].delay == delay + style.beat_length() * 4 }
+
   var notes = List<Note>()
   for beat, key in arpeggio.arpeggio(places, style.pattern) {
     notes.push(Note {
@@ -39,8 +45,10 @@ pub fn bar(places: Places, landed_on: Pitch?, style: Style, delay: Duration) -> 
     })
   }
 
-  for at, key in bass_line(places, style.bass) {
-    beat = at * style.bass.beats_a_note
+  prove notes.filter(note => note.voice == :bass).is_empty()
+  bass_keys = bass_line(places, style.bass)
+  for at, key in bass_keys {
+    beat = at * beats_in_bar / bass_keys.size
     notes.push(Note { key, voice: :bass, delay: delay + style.beat_length() * beat })
   }
 
