@@ -1,4 +1,4 @@
-import test_tabs { BoundingBox, BrowserTab, css, open_tab, wait }
+import test_tabs { BoundingBox, BrowserTab, css, open_blank_tab, open_tab, wait }
 import ./helpers { Listener }
 
 test "the globe marks the pitches that are stood on, and names their chord" with test_tabs {
@@ -32,6 +32,15 @@ test "the fullest screens fit a phone, and Play stays in the window" with test_t
   expect not tab.overflows_horizontally(css("html")) and not tab.overflows_horizontally(css(".sea"))
   pause = tab.bounding_box("Pause")
   expect pause.y + pause.height <= 700.0 and not pause.overlaps(tab.bounding_box(css(".route")))
+}
+
+test "the panel's tools fit the narrowest touch screen" with test_tabs {
+  tab = open_blank_tab()
+  tab.add_touch_screen()
+  tab.visit("/")
+  tab.resize(320, 800)
+  (panel, last) = (tab.bounding_box(css(".panel")), tab.bounding_box("How it works"))
+  expect last.x + last.width <= panel.x + panel.width
 }
 
 test "pressing things at random never breaks the page" with test_tabs, Speaker = Listener {} {

@@ -32,3 +32,8 @@
   .bar { padding-inline: 0.75rem 0.25rem; }
   .journey { padding-inline: 0.75rem; }
 }
+
+/* A touch screen's buttons are wider, and the last would be cut off. */
+@media (width < 22.5rem) {
+  .tools :global(button.icon) { width: 2.25rem; min-width: 0; }
+}
