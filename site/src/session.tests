@@ -28,6 +28,7 @@ type Step =
   | flip_come_home
   | flip_named_only
   | open_progression
+  | flip_bass
   | play_or_pause
   | leap_on
   | slide(Pick)
@@ -42,6 +43,7 @@ data Model {
   future: List<ModelPlan> = [],
   is_on_route: Bool = false,
   is_on_progression: Bool = false,
+  has_fifths: Bool = false,
 }
 
 fn Model.change_to(edit self, plan: ModelPlan) {
@@ -177,6 +179,10 @@ fn take_step(tab: BrowserTab, edit model: Model, step: Step) {
     }
     :remove_chord(_) | :flip_come_home | :flip_named_only | :open_progression =>
       edit_progression(tab, edit model, step)
+    :flip_bass => {
+      model.has_fifths = not model.has_fifths
+      tab.type("Bass", if model.has_fifths { "Root and fifth" } else { "Root" })
+    }
     :play_or_pause => if tab.is_enabled(css(".play")) { tab.click(css(".play")) }
     :leap_on => if tab.is_enabled("One leap on") { tab.click("One leap on") }
     :slide(pick) => {
@@ -233,7 +239,7 @@ fn shuffled_steps(seed: Int) -> List<Step> {
     ])
     steps.append([:one_more, :one_fewer, :undo, :redo, :choose_chord(picks[5])])
     steps.append([:add_chord(picks[8]), :remove_chord(picks[9]), :open_progression])
-    steps.append([:flip_come_home, :flip_named_only])
+    steps.append([:flip_come_home, :flip_named_only, :flip_bass])
     steps.append([:play_or_pause, :leap_on, :slide(picks[6]), :pass_time(picks[7])])
   }
 
@@ -250,7 +256,7 @@ test "whatever is pressed, the children follow the rules, and what's heard is wh
   plan = ModelPlan { start: [0, 4, 7], order: [(0, 1), (2, 0)], wish: Wish { chords: [[0, 4, 9]] } }
   var model = Model { plan, is_on_progression: true }
   for step in steps {
-    before = copy model.plan
+    (before, batches) = (copy model.plan, Speaker.play.calls.size)
     take_step(tab, edit model, step)
     is_new_plan = model.plan.start != before.start or model.plan.order != before.order
     if is_new_plan or (model.is_on_progression and model.plan.wish != before.wish) {
@@ -264,6 +270,13 @@ test "whatever is pressed, the children follow the rules, and what's heard is wh
     expect places_shown(tab) == stops[at] and played_for(chord_shown(tab)) == chord_of(stops[at])
     expect tab.is_enabled("Undo") == not model.past.is_empty()
     expect tab.is_enabled("Redo") == not model.future.is_empty()
+
+    // Each new bar has the bass that's chosen, and a strum has none.
+    for call in Speaker.play.calls[batches..] {
+      bass_notes = call.args.notes.count(note => note.voice == :bass)
+      expect bass_notes
+        == if call.args.notes.size < 8 { 0 } else if model.has_fifths { 2 } else { 1 }
+    }
 
     // While a child is in the air, the speaker already has the chord that they'll land on.
     if tab.is_visible("Pause") and Speaker.play.calls.last() is some(latest) {
