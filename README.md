@@ -78,6 +78,8 @@ These hold for every start of three to five children.
 | There's said to be no way only when there's none. If every chord is in reach, it's Named chords only that's in the way, and the chord or the way home that's named is the first that it blocks. Finding the answer always ends, and never panics. | itinerary.stet |
 | A trip is written out as a bar for each stop, less the last if it goes round. Each bar has all of its stop's pitches and no others, and its arpeggio and its bass each fill it exactly. | bars.stet |
 | An arpeggio, a whole bar with its bass and chime, and a strum each have all of their chord's pitches, and no others. | arpeggio.stet, score.stet |
+| A bar's bass begins on the root, from D2 to C♯3. With Root that's all. With Root and fifth, one more note comes four beats later: the perfect fifth above whenever a child stands on it, and otherwise as [The bass](#the-bass) says. | bass.stet, score.stet |
+| A bar that's written out has the same bass keys as the bar that's played for its stop, on the same beats. | bars.stet |
 | Moving a child's start, or adding, removing or moving a leap, changes nothing else. A newcomer gets a free pitch, and a child who leaves takes away just the leaps that they were in. | plan.stet |
 | Adding, removing or moving a progression's chord changes nothing else. | progression.stet |
 | Reading a link never panics, whatever is in it. | links.stet |
@@ -86,12 +88,12 @@ These hold for every start of three to five children.
 
 The proofs are about values, and don't cover running out of memory or time. Unless the table says otherwise, they're about calls that return. These are only tested:
 
-- **What's drawn.** Page tests read back the globe, the small globe, the ribbon and the lists, with a progression's marks. For several starts, they read every cell of the map by its headings, and compare it with a plain search of their own. The order of the map's rows and its arrow keys are tested by example, and so are how its rows' names break, and keeping the focus and the small globe in sight in a narrow window.
-- **Which chord is shown and played, and when.** session.tests takes random steps on the page and on a plain model, and compares the two after each. Tests by example cover the tempo, Pause, Undo, dragging and held keys.
-- **Names.** musician.tests is a chord book, spelled by letter. Read by that book, each of the 4,095 chords' names gives back just its pitches. A new title needs a line there. The proofs about Named chords only take it on trust which chords have a name, and that's compared with the book for every chord.
+- **What's drawn.** Page tests read back the globe, the small globe, the ribbon and the lists, with a progression's marks. For several starts, they read every cell of the map by its headings, and compare it with a plain search of their own. The order of the map's rows and its arrow keys are tested by example, and so are how its rows' names break, how the sound settings fit from 320 pixels up, and keeping the focus and the small globe in sight in a narrow window.
+- **Which chord is shown and played, and when.** session.tests takes random steps on the page and on a plain model, and compares the two after each. Tests by example cover the tempo, the choice of bass, Pause, Undo, dragging and held keys.
+- **Names.** musician.tests is a chord book, spelled by letter. Read by that book, each of the 4,095 chords' names gives back just its pitches. A new title needs a line there. The proofs about the bass take a chord's root from its name. The proofs about Named chords only take it on trust which chords have a name, and that's compared with the book for every chord.
 - **A progression's numbers and speed.** The proofs say what a trip has to do in this program's words, so plain_trips.tests is a second, slow search to compare with. test/largest.mjs times five children and eight chords in the built page, where an answer takes 0.1 to 0.2 s.
-- **A MIDI file's bytes.** The proofs stop at the bars. sequencer.tests reads the files back, to check each note's key and time, the markers, the tempo, and which trip was saved. No other music software has opened one.
-- **The sound.** The proofs say which pitches are in a bar, but not when they come, or which of them the bass and the chime take. test/sound.mjs plays the built page in Chromium, records its output, and measures each instrument's tuning, the arpeggio's notes and timing, the bass, the chime, the fade on Pause, clipping, and going on after a phone call or a laptop's sleep. It also checks that quick gestures don't overwork the browser, and that notes don't pile up while it withholds sound. The recording is made by an offline context on a simulated clock, with calls and the rules on autoplay imitated, so no real phone or loudspeaker is tried. No test can say whether it sounds good.
+- **A MIDI file's bytes.** The proofs stop at the bars. sequencer.tests reads the files back, to check each note's key and time, the markers, the tempo, and which trip and bass were saved. One file with Root is compared byte for byte with what the page saved before there was a choice. No other music software has opened one.
+- **The sound.** The proofs say which pitches are in a bar, and the bass's keys and beats, but not how long a beat is, when the other notes come, or which pitch the chime takes. test/sound.mjs plays the built page in Chromium, records its output, and measures each instrument's tuning, the arpeggio's notes and timing, the bass and its fifth, the chime, the fade on Pause, clipping, and going on after a phone call or a laptop's sleep. It also checks that quick gestures don't overwork the browser, and that notes don't pile up while it withholds sound. The recording is made by an offline context on a simulated clock, with calls and the rules on autoplay imitated, so no real phone or loudspeaker is tried. No test can say whether it sounds good.
 - **Links and edits.** That a link reads back as its plan and progression, that the copied link is to what's on show, and that the search for a newcomer's pitch ends.
 
 ### What's checked as it runs
