@@ -20,7 +20,7 @@ It's written in Stet, whose pages are experimental. It has only been tried in Ch
 
 ## A question for the owner
 
-**What should Root and fifth play under a chord that has no perfect fifth?** Seven semitones above the root of B diminished is F♯, where no child stands, and a bar may sound only its chord's pitches. That rule is kept, so for now the bass takes the chord's own fifth, or else the root again, as [The bass](#the-bass) says.
+**What should Root and fifth play under a chord that has no perfect fifth?** Seven semitones above the root of B diminished is F♯, where no child stands, and a bar may strike only its chord's pitches. That rule is kept, so for now the bass takes the chord's own fifth, or else the root again, as [The bass](#the-bass) says.
 
 ## Limits
 
@@ -44,7 +44,7 @@ It's written in Stet, whose pages are experimental. It has only been tried in Ch
 
 - **Root** strikes the chord's root as each bar begins, on a key from D2 to C♯3. It's chosen at first.
 - **Root and fifth** does that too, and halfway through the bar, with the arpeggio's fifth note, strikes the fifth above that root.
-- The bass never leaves the chord. If no child stands on the perfect fifth, it takes the diminished fifth, or else the augmented fifth, or else the root's key again. So it plays B and F under B diminished, C and A♭ under C augmented, and C twice under C major 7, no 5.
+- The bass strikes only the chord's pitches. If no child stands on the perfect fifth, it takes the diminished fifth, or else the augmented fifth, or else the root's key again. So it plays B and F under B diminished, C and A♭ under C augmented, and C twice under C major 7, no 5.
 - The choice goes for every bar that's played or saved. A strum has no bass.
 - Like a new arpeggio, a change is heard from the next bar whose leaper hasn't yet taken off. It doesn't stop the music, and isn't a step for Undo.
 
@@ -69,31 +69,31 @@ These hold for every start of three to five children.
 | Making the same leap twice puts everyone back, and so restores the chord. | leaps.stet |
 | The atlas has every chord that can be reached, and no others. | atlas.stet |
 | The route to a chord really ends on it, and no series of leaps gets there sooner. | atlas.stet, search.stet |
-| The map has each of those chords once, and no others. Its number is the fewest leaps to it, which is how many its route has. | chart.stet |
+| The map has each of the atlas's chords once, and no others. A chord's number there is the fewest leaps to it, which is how many its route has. | chart.stet |
 | Each chord on the map is its row's intervals, counted up from its column's root. | chart.stet, names.stet |
 | Making the atlas and its map always ends, and never panics. | atlas.stet, chart.stet |
 | Each stop of a journey or a route is one leap on from the stop before. | trips.stet |
 | A journey repeats its order, always comes home, and ends with the first round that does. | trips.stet, rounds.stet |
 | A progression's trip is made of true leaps, reaches every chosen chord in order at the stop that's marked, and obeys both switches. No shorter trip does that. | itinerary.stet, pathfinder.stet |
-| There's said to be no way only when there's none. If every chord is in reach, it's Named chords only that's in the way, and the chord or the way home that's named is the first that it blocks. Finding the answer always ends, and never panics. | itinerary.stet |
-| A trip is written out as a bar for each stop, less the last if it goes round. Each bar has all of its stop's pitches and no others, and its arpeggio and its bass each fill it exactly. | bars.stet |
-| An arpeggio, a whole bar with its bass and chime, and a strum each have all of their chord's pitches, and no others. | arpeggio.stet, score.stet |
-| A bar's bass begins on the root, from D2 to C♯3. With Root that's all. With Root and fifth, one more note comes four beats later: the perfect fifth above whenever a child stands on it, and otherwise as [The bass](#the-bass) says. | bass.stet, score.stet |
-| A bar that's written out has the same bass keys as the bar that's played for its stop, on the same beats. | bars.stet |
-| Moving a child's start, or adding, removing or moving a leap, changes nothing else. A newcomer gets a free pitch, and a child who leaves takes away just the leaps that they were in. | plan.stet |
-| Adding, removing or moving a progression's chord changes nothing else. | progression.stet |
+| There's said to be no way only when there's none. If every chord is in reach, the cause is Named chords only, and the answer names the first chord that it blocks, or else the way home. Finding the answer always ends, and never panics. | itinerary.stet |
+| A saved trip has a bar for each stop, less the last if it goes round. Each bar has all of its stop's pitches and no others, and its arpeggio and its bass each fill it exactly. | bars.stet |
+| A played bar strikes all of its chord's pitches and no others, counting its bass and its chime. So does the arpeggio alone, and so does a strum. | arpeggio.stet, score.stet |
+| A bar's bass begins on the root, from D2 to C♯3. With Root that's all. With Root and fifth, one more note comes four eighth notes later. It's the perfect fifth above if a child stands on it, and otherwise as [The bass](#the-bass) says. | bass.stet, score.stet |
+| A saved bar has the same bass keys as the bar that's played for its stop, on the same eighth notes. | bars.stet |
+| Moving a child's start, or adding, removing or moving a leap, leaves the other starts and leaps as they were. A newcomer gets a free pitch, and a child who leaves takes away just the leaps that they were in. | plan.stet |
+| Adding, removing or moving a progression's chord leaves the other chords and the switches as they were. | progression.stet |
 | Reading a link never panics, whatever is in it. | links.stet |
 
 ### Where the proofs stop
 
-The proofs are about values, and don't cover running out of memory or time. Unless the table says otherwise, they're about calls that return. These are only tested:
+The proofs are about the answers that the page works out. They don't cover running out of memory or time, and rule out a panic or an endless wait only where the table says so. These are only tested:
 
 - **What's drawn.** Page tests read back the globe, the small globe, the ribbon and the lists, with a progression's marks. For several starts, they read every cell of the map by its headings, and compare it with a plain search of their own. The order of the map's rows and its arrow keys are tested by example, and so are how its rows' names break, how the sound settings fit from 320 pixels up, and keeping the focus and the small globe in sight in a narrow window.
 - **Which chord is shown and played, and when.** session.tests takes random steps on the page and on a plain model, and compares the two after each. Tests by example cover the tempo, the choice of bass, Pause, Undo, dragging and held keys.
-- **Names.** musician.tests is a chord book, spelled by letter. Read by that book, each of the 4,095 chords' names gives back just its pitches. A new title needs a line there. The proofs about the bass take a chord's root from its name. The proofs about Named chords only take it on trust which chords have a name, and that's compared with the book for every chord.
-- **A progression's numbers and speed.** The proofs say what a trip has to do in this program's words, so plain_trips.tests is a second, slow search to compare with. test/largest.mjs times five children and eight chords in the built page, where an answer takes 0.1 to 0.2 s.
+- **Names and roots.** A chord's root is proved to be one of its pitches, but not to be the one that a musician would choose. Nor is it proved that a name is right, or which chords have one for Named chords only. musician.tests has a chord book, spelled by letter, and checks all 4,095 chords against it. A new title needs a line there.
+- **A progression's numbers and speed.** In case the proved rule for a trip is itself misstated, plain_trips.tests compares the answers with a second, slow search. test/largest.mjs times five children and eight chords in the built page, where an answer takes 0.1 to 0.2 s.
 - **A MIDI file's bytes.** The proofs stop at the bars. sequencer.tests reads the files back, to check each note's key and time, the markers, the tempo, and which trip and bass were saved. One file with Root is compared byte for byte with what the page saved before there was a choice. No other music software has opened one.
-- **The sound.** The proofs say which pitches are in a bar, and the bass's keys and beats, but not how long a beat is, when the other notes come, or which pitch the chime takes. test/sound.mjs plays the built page in Chromium, records its output, and measures each instrument's tuning, the arpeggio's notes and timing, the bass and its fifth, the chime, the fade on Pause, clipping, and going on after a phone call or a laptop's sleep. It also checks that quick gestures don't overwork the browser, and that notes don't pile up while it withholds sound. The recording is made by an offline context on a simulated clock, with calls and the rules on autoplay imitated, so no real phone or loudspeaker is tried. No test can say whether it sounds good.
+- **The sound.** The proofs cover the notes that a bar strikes, and not all that's heard in it. Notes ring on into the next bars, so at a fast tempo an old bass note can be heard under a chord that it isn't in. Nor do the proofs say how long an eighth note is, when the arpeggio's notes and the chime come, or which pitch the chime takes. test/sound.mjs plays the built page in Chromium, records its output, and measures each instrument's tuning, the arpeggio's notes and timing, the bass and its fifth, the chime, the fade on Pause, clipping, and going on after a phone call or a laptop's sleep. It also checks that quick gestures don't overwork the browser, and that notes don't pile up while it withholds sound. The recording is made by an offline context on a simulated clock, with calls and the rules on autoplay imitated, so no real phone or loudspeaker is tried. No test can say whether it sounds good.
 - **Links and edits.** That a link reads back as its plan and progression, that the copied link is to what's on show, and that the search for a newcomer's pitch ends.
 
 ### What's checked as it runs
