@@ -1,5 +1,5 @@
-import test_tabs { css, open_tab }
-import ./helpers { Listener, chord_shown }
+import test_tabs { BrowserTab, css, open_tab }
+import ./helpers { Listener, chord_shown, open_with_touch }
 import ./speaker { Speaker }
 
 with test_tabs, Speaker = Listener {}
@@ -38,4 +38,25 @@ test "a link whose progression is damaged is refused whole" {
   tab = open_tab("/?plan=9.0.4_0.4.7_0.4.12")
   expect chord_shown(tab) == "C major 7" and tab.is_visible(complaint)
   expect tab.is_visible("The order of leaps")
+}
+
+fn is_playback_covered(tab: BrowserTab) -> Bool {
+  bar = tab.bounding_box(css(".transport"))
+  tab.bounding_boxes(css(".toasts, .toast")).any(notice => notice.overlaps(bar))
+}
+
+test "on a phone, one tap works Pause or Play while a notice shows" {
+  set_time_limit(120s)
+  (width, height) = each((390, 844), (360, 740), (667, 375))
+  tab = open_with_touch("/", width, height)
+  tab.tap("Play")
+  tab.tap("Copy a link")
+  expect not is_playback_covered(tab)
+  tab.tap("Pause")
+  expect tab.is_visible("Play") and tab.is_visible("Copied a link to this journey.")
+
+  tab.visit("/?plan=bad")
+  expect not is_playback_covered(tab)
+  tab.tap("Play")
+  expect tab.is_visible("Pause") and tab.is_visible(complaint)
 }

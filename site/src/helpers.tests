@@ -1,5 +1,5 @@
 // What the tests share.
-import test_tabs { BrowserTab, css }
+import test_tabs { BrowserTab, css, open_blank_tab }
 import ./arpeggio
 import ./leaps { Pitch }
 import ./musician { played_for }
@@ -20,6 +20,15 @@ pub fn chords_heard() -> List<Text> {
   Speaker.play.calls.map(call => {
     names.chord_name(call.args.notes.map(note => arpeggio.pitch_of(note.key)))
   })
+}
+
+pub fn open_with_touch(address: Str, width: Int, height: Int) -> BrowserTab {
+  tab = open_blank_tab()
+  tab.add_touch_screen()
+  tab.resize(width, height)
+  tab.visit(address)
+  tab.set_frame_rate(2)
+  tab
 }
 
 pub fn chord_shown(tab: BrowserTab) -> Text { tab.texts(css(".chord-name text")).join(" ") }
