@@ -72,6 +72,13 @@ export async function openTab(prelude) {
   await send("Page.addScriptToEvaluateOnNewDocument", { source: prelude })
 
   return {
+    // Makes the window this size. With `touch` it's a phone's or a tablet's, and has no mouse.
+    async resize(width, height, { touch = false } = {}) {
+      const metrics = { width, height, deviceScaleFactor: 1, mobile: touch }
+      await send("Emulation.setDeviceMetricsOverride", metrics)
+      await send("Emulation.setTouchEmulationEnabled", { enabled: touch })
+    },
+
     async visit(url) {
       await Promise.all([next("Page.loadEventFired"), send("Page.navigate", { url })])
     },
