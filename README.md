@@ -28,6 +28,10 @@ It's written in Stet, whose pages are experimental. It has only been tried in Ch
 - **The keyboard can't sound one child's note.** A click on a child does, and it's the one thing that needs a pointer.
 - **The picture doesn't wait for slow speakers.** With wireless headphones, a child will land before their note is heard.
 
+## The controls
+
+- No notice covers the playback bar. In a narrow window they pile upward from just above it, with the newest lowest.
+
 ## Progressions
 
 - A progression has up to eight chords, repeats included. While its page is open, the children leave their start and reach each in turn, in the fewest leaps for the whole trip. A chord that they're already on takes no leap. The same start, chords and switches always give the same trip.

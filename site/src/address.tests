@@ -59,4 +59,6 @@ test "on a phone, one tap works Pause or Play while a notice shows" {
   expect not is_playback_covered(tab)
   tab.tap("Play")
   expect tab.is_visible("Pause") and tab.is_visible(complaint)
+  tab.tap("Dismiss")
+  expect not tab.is_visible(complaint)
 }

@@ -47,6 +47,10 @@
   /* Whatever is scrolled into view stops above those buttons. */
   :global(html) { scroll-padding-bottom: calc(var(--transport-height) + 0.25rem); }
 
+  /* So do notices. They pile upward from there, or else too many would spill down over the buttons. */
+  :global(.toasts) { --toasts-inset: auto 1rem calc(var(--transport-height) + 0.75rem) auto; }
+  :global(.toasts:popover-open) { display: flex; flex-direction: column-reverse; }
+
   .caption { min-height: 3em; align-content: center; font-size: 1.05rem; }
 }
 
