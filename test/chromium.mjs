@@ -101,6 +101,12 @@ export async function openTab(prelude) {
       }
     },
 
+    // Puts fingers down at these points, or moves them there. With no points, they're all lifted.
+    async touch(type, ...points) {
+      const touchPoints = points.map(({ x, y }, id) => ({ x, y, id }))
+      await send("Input.dispatchTouchEvent", { type, touchPoints })
+    },
+
     async close() {
       browser.stdio[3].end()
       await exited

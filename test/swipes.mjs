@@ -1,0 +1,153 @@
+#!/usr/bin/env node
+// Scrolls the built page with a finger, from each kind of control, and watches the music on every
+// frame. A page test can't, since its frames are simulated and its page never coasts.
+import assert from "node:assert/strict"
+import { after, test } from "node:test"
+import { openTab, serve } from "./chromium.mjs"
+
+function watch() {
+  let tones = 0
+  const { start } = AudioScheduledSourceNode.prototype
+  AudioScheduledSourceNode.prototype.start = function (time) {
+    tones++
+    start.call(this, time)
+  }
+
+  const music = () => {
+    const words = [...document.querySelectorAll(".ribbon p, .play, .tempo")].map(it => it.textContent)
+    const values = [...document.querySelectorAll("input, select")].map(it => it.value + it.checked)
+    return [tones, location.search, ...words, ...values].join()
+  }
+
+  window.nextFrames = async count => {
+    for (let frame = 0; frame < count; frame++) await new Promise(requestAnimationFrame)
+  }
+
+  let before, seen = {}
+  addEventListener("scroll", () => { seen.scrolled = true }, { capture: true })
+  window.beginWatching = () => {
+    before = music()
+    seen = { scrolled: false, changed: false }
+  }
+
+  window.whatWasSeen = () => nextFrames(2).then(() => seen)
+  requestAnimationFrame(function look() {
+    if (music() !== before) seen.changed = true
+    requestAnimationFrame(look)
+  })
+}
+
+const site = await serve(process.env.SITE)
+const tab = await openTab(`(${watch})()`)
+after(() => Promise.all([tab.close(), site.close()]))
+await tab.resize(390, 500, { touch: true })
+
+const onlyScrolled = { scrolled: true, changed: false }
+const sliders = [".loom input", ".tempo input"]
+
+async function open(page) {
+  await tab.visit(`${site.address}/?plan=0.4.7.11-RJ.PM.JR.MP_0.4.9`)
+  await tab.run(async page => {
+    while (!document.querySelector("[role=tab]")) await nextFrames(1)
+    document.querySelectorAll("[role=tab]")[page].click()
+    await nextFrames(2)
+  }, page)
+}
+
+// Brings an element into the window, and begins to watch. It returns a point toward its right end.
+const aimAt = selector => tab.run(async selector => {
+  const element = document.querySelector(selector)
+  element.scrollIntoView({ block: "center" })
+  await nextFrames(3)
+  beginWatching()
+  const { x, y, width, height } = element.getBoundingClientRect()
+  return { x: x + 0.8 * width, y: y + height / 2 }
+}, selector)
+
+// A finger that rests before it lifts leaves the page still.
+async function swipe(from, path, { coasts = false } = {}) {
+  await tab.touch("touchStart", from)
+  for (const [x, y] of path) await tab.touch("touchMove", { x: from.x + x, y: from.y + y })
+  if (!coasts) await new Promise(resolve => setTimeout(resolve, 120))
+  await tab.touch("touchEnd")
+}
+
+const seen = () => tab.run(() => whatWasSeen())
+
+test("a swipe that scrolls does nothing else, whatever it starts on", { timeout: 120_000 }, async () => {
+  const tried = new Set(), didMore = [], didNotScroll = []
+  for (const page of [0, 1, 2]) {
+    await open(page)
+    const kinds = await tab.run(() => {
+      const controls = document.querySelectorAll("main :is(button, input, select, label, .child)")
+      return [...controls].filter(it => it.checkVisibility()).map(it => {
+        const within = it.parentElement.closest("div[class], label[class], svg").classList[0]
+        return `.${within} ${it.localName}${it.classList[0] ? `.${it.classList[0]}` : ""}`
+      })
+    })
+
+    for (const kind of kinds) {
+      if (tried.has(kind)) continue
+      tried.add(kind)
+      const from = await aimAt(kind)
+      const way = await tab.run(() => scrollY > 100 ? 1 : -1)
+      await swipe(from, [[0, 20 * way], [0, 60 * way]])
+      const { scrolled, changed } = await seen()
+      if (!scrolled) didNotScroll.push(kind)
+      if (scrolled && changed) didMore.push(kind)
+      if (changed) await open(page)
+    }
+  }
+
+  assert.ok(tried.size > 15)
+  assert.deepEqual(didMore, [])
+
+  // These are there to be dragged.
+  assert.deepEqual(didNotScroll.filter(kind => !/\.(child|sortable-handle)$/.test(kind)), [])
+})
+
+const paths = {
+  "goes down": [[0, 5], [0, 20], [0, 60]],
+  "slants": [[-8, -10], [-24, -30], [-64, -80]],
+  "wobbles first": [[-6, 0], [-11, -1], [-11, -14], [-11, -60]],
+  "turns sideways": [[0, -20], [0, -40], [-60, -40], [-120, -40]],
+  "comes back to where it began": [[0, -20], [0, -60], [0, -30], [0, 0]],
+}
+
+for (const slider of sliders) {
+  for (const [title, path] of Object.entries(paths)) {
+    test(`from ${slider}, a swipe that ${title} only scrolls`, { timeout: 60_000 }, async () => {
+      await open(0)
+      await swipe(await aimAt(slider), path)
+      assert.deepEqual(await seen(), onlyScrolled)
+    })
+  }
+
+  test(`a finger on ${slider} does nothing while another scrolls`, { timeout: 60_000 }, async () => {
+    await open(0)
+    const resting = await aimAt(slider), other = { x: 5, y: resting.y }
+    await tab.touch("touchStart", resting)
+    await tab.touch("touchStart", resting, other)
+    for (const up of [40, 80, 120]) await tab.touch("touchMove", resting, { ...other, y: other.y - up })
+    await tab.touch("touchEnd")
+    assert.equal((await seen()).changed, false)
+  })
+}
+
+// The page coasts in real time, so on a busy machine the finger may miss, or come too late.
+test("a finger that stops the page coasting isn't a tap", { timeout: 120_000 }, async context => {
+  for (let attempt = 0; attempt < 10; attempt++) {
+    await open(0)
+    const { y } = await aimAt(".loom input")
+    await tab.run(() => addEventListener("touchstart", event => {
+      window.wasCaught = !event.cancelable && event.target.matches(".loom input")
+    }, { passive: false }))
+
+    await swipe({ x: 5, y }, [[0, -20], [0, -40], [0, -60]], { coasts: true })
+    const top = await tab.run(() => document.querySelector(".loom").getBoundingClientRect().top)
+    await swipe({ x: 200, y: top + 5 }, [])
+    if (await tab.run(() => wasCaught)) return assert.deepEqual(await seen(), onlyScrolled)
+  }
+
+  context.skip("the finger never caught the ribbon while it moved")
+})
