@@ -31,6 +31,7 @@ It's written in Stet, whose pages are experimental. It has only been tried in Ch
 ## The controls
 
 - No notice covers the playback bar. In a narrow window they pile upward from just above it, with the newest lowest.
+- A swipe that scrolls the page does nothing else. The ribbon and Tempo follow a finger once it slides sideways, and take a tap when it lifts. A finger that stops the page coasting isn't a tap, and nor is one that lands beside another.
 
 ## Progressions
 

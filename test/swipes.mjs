@@ -72,6 +72,11 @@ async function swipe(from, path, { coasts = false } = {}) {
   await tab.touch("touchEnd")
 }
 
+const middleOf = selector => tab.run(selector => {
+  const { y, height } = document.querySelector(selector).getBoundingClientRect()
+  return y + height / 2
+}, selector)
+
 const seen = () => tab.run(() => whatWasSeen())
 
 test("a swipe that scrolls does nothing else, whatever it starts on", { timeout: 120_000 }, async () => {
@@ -125,12 +130,13 @@ for (const slider of sliders) {
 
   test(`a finger on ${slider} does nothing while another scrolls`, { timeout: 60_000 }, async () => {
     await open(0)
-    const resting = await aimAt(slider), other = { x: 5, y: resting.y }
-    await tab.touch("touchStart", resting)
-    await tab.touch("touchStart", resting, other)
-    for (const up of [40, 80, 120]) await tab.touch("touchMove", resting, { ...other, y: other.y - up })
+    const { x, y } = await aimAt(slider)
+    await tab.touch("touchStart", { x: 5, y })
+    for (const up of [20, 40]) await tab.touch("touchMove", { x: 5, y: y - up })
+    await tab.run(() => nextFrames(3))
+    await tab.touch("touchStart", { x: 5, y: y - 40 }, { x, y: await middleOf(slider) })
     await tab.touch("touchEnd")
-    assert.equal((await seen()).changed, false)
+    assert.deepEqual(await seen(), onlyScrolled)
   })
 }
 
@@ -144,8 +150,7 @@ test("a finger that stops the page coasting isn't a tap", { timeout: 120_000 }, 
     }, { passive: false }))
 
     await swipe({ x: 5, y }, [[0, -20], [0, -40], [0, -60]], { coasts: true })
-    const top = await tab.run(() => document.querySelector(".loom").getBoundingClientRect().top)
-    await swipe({ x: 200, y: top + 5 }, [])
+    await swipe({ x: 200, y: await middleOf(".loom input") - 20 }, [])
     if (await tab.run(() => wasCaught)) return assert.deepEqual(await seen(), onlyScrolled)
   }
 

@@ -18,7 +18,7 @@
 .settings label { grid-template-rows: auto 1fr; align-items: center; gap: 0; }
 .settings span { color: var(--muted-foreground); font-size: 0.75rem; }
 .settings select { width: auto; }
-.settings input { width: 100%; min-width: 0; }
+.slider { width: 100%; min-width: 0; }
 .tempo { width: 8.5rem; }
 
 @media (62rem <= width < 80rem) {

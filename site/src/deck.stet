@@ -7,6 +7,7 @@ import ./leaps { Leap, Places }
 import ./names { child_name, pitch_name }
 import ./player
 import ./score { Style }
+import ./slider { Slider }
 import ./small_globe { SmallGlobe }
 import ./speaker { Instrument }
 import ./studio
@@ -57,13 +58,13 @@ pub view SoundSettings() {
   <div class="settings">
     <label class="tempo">
       <span>"{player.style.tempo} chords a minute"</span>
-      <input
-        type="range"
+      <Slider
+        class="slider"
         aria-label="Tempo"
-        min="16"
-        max="80"
-        value={player.style.tempo}
-        on.input={player.set_style(Style { ..player.style, tempo: value })}
+        min={16}
+        max={80}
+        at={player.style.tempo}
+        on.slide={player.set_style(Style { ..player.style, tempo: value })}
       />
     </label>
     <label>

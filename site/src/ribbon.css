@@ -36,6 +36,6 @@ path { fill: none; stroke: var(--child); vector-effect: non-scaling-stroke; }
 }
 
 /* The slider is unseen, and its thumb has no width, so its stops line up with the drawing's. */
-input { position: absolute; inset: 0; width: 100%; height: 100%; margin: 0; opacity: 0; cursor: ew-resize; appearance: none; }
-input::-webkit-slider-thumb { width: 1px; height: 4.75rem; appearance: none; }
-input::-moz-range-thumb { width: 1px; height: 4.75rem; border: 0; }
+.slider { position: absolute; inset: 0; width: 100%; height: 100%; margin: 0; opacity: 0; cursor: ew-resize; appearance: none; }
+.slider::-webkit-slider-thumb { width: 1px; height: 4.75rem; appearance: none; }
+.slider::-moz-range-thumb { width: 1px; height: 4.75rem; border: 0; }

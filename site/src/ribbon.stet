@@ -4,6 +4,7 @@ import ./chords { Chord }
 import ./leaps { Child, Pitch, pitch_count }
 import ./names
 import ./player
+import ./slider { Slider }
 import ./studio
 import ./trips { Trip }
 
@@ -71,14 +72,14 @@ pub view Ribbon() {
         for child in 0..studio.plan.start.size { <Thread child={child}/> }
       </svg>
       <div class="playhead" style.left="{(100.0 * @playhead / @width).round_to(2)}%"></div>
-      <input
-        type="range"
+      <Slider
+        class="slider"
         aria-label="Place in the trip"
         aria-valuetext="Leap {player.position}, {names.chord_name(player.places)}"
-        min="0"
+        min={0}
         max={@leap_count}
-        value={player.position}
-        on.input={player.go_to(value)}
+        at={player.position}
+        on.slide={player.go_to(value)}
       />
     </div>
   </div>

@@ -74,3 +74,11 @@ test "the mouse and the keys work both sliders, even after a swipe" {
   tab.press_in(slider, "left")
   expect tab.is_visible("Leap 23 of 24") or tab.is_visible("79 chords a minute")
 }
+
+test "a tap is dropped if its stop has gone before the finger lifts" {
+  tab = open_with_touch("/", 390, 844)
+  touch(tab, ribbon, 0.9)
+  tab.press_in("Clear", "enter")
+  tab.finger_up()
+  expect tab.texts(css(".ribbon span")) == ["At the start", "0 leaps through 1 chord"]
+}
