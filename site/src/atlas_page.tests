@@ -172,3 +172,53 @@ test "in a narrow window, the route doesn't cover the chord that was chosen" {
   wait(100ms)
   expect not tab.bounding_box(css(":focus")).overlaps(tab.bounding_box(css(".route")))
 }
+
+// How many pixels of a leap's line are below what can be seen of the route, and how many above.
+fn hidden_parts(tab: BrowserTab, leap: Int, height: Int) -> (F64, F64) {
+  line = tab.bounding_box(css(".route li:nth-child({leap})"))
+  var top = 0.0, bottom = F64(height)
+  for box in tab.bounding_boxes(css(".panel, .route, .route ol")) {
+    (top, bottom) = (max(top, box.y), min(bottom, box.y + box.height))
+  }
+
+  bar = tab.bounding_box(css(".transport"))
+  if bar.x + bar.width > line.x { bottom = min(bottom, bar.y) }
+  (line.y + line.height - bottom, top - line.y)
+}
+
+// Scrolling goes by whole pixels, and lines don't.
+fn is_wholly_in_sight(tab: BrowserTab, leap: Int, height: Int) -> Bool {
+  (below, above) = hidden_parts(tab, leap, height)
+  below < 1.0 and above < 1.0
+}
+
+// Once the list is at its end, the next turn scrolls whatever it's in.
+fn wheel_down_to(tab: BrowserTab, leap: Int, height: Int) {
+  for _ in 0..4 {
+    below = hidden_parts(tab, leap, height).0
+    if below < 1.0 { return }
+    tab.scroll_by(css(".route ol"), 0.0, below.ceil())
+  }
+}
+
+test "in a small laptop's window, a route's last leap comes into sight, and the map still works" {
+  set_time_limit(120s)
+  (width, height) = each((1024, 600), (1093, 525))
+  tab = open_tab("/")
+  tab.set_frame_rate(2)
+  tab.resize(width, height)
+  tab.click("Atlas")
+  tab.click("A♭ open fifth: 6 leaps")
+  if each(true, false) {
+    wheel_down_to(tab, 6, height)
+  } else {
+    tab.focus("Add to progression")
+    for _ in 0..6 { tab.press("tab") }
+  }
+
+  expect is_wholly_in_sight(tab, 6, height)
+  expect tab.texts(css(".route li:last-child span"))
+    == ["Pip over Milo", "C♯ → E♭", "A♭ open fifth"]
+  tab.click("A minor 7: 1 leap")
+  expect tab.is_visible("1 leap to A minor 7")
+}
