@@ -1,5 +1,5 @@
 import test_tabs { BrowserTab, css, open_tab, wait }
-import ./helpers { Listener, caption, chord_shown, chords_heard, leap_lines }
+import ./helpers { Listener, caption, chord_shown, chords_heard, leap_lines, open_with_touch }
 import ./speaker { Speaker }
 
 with test_tabs, Speaker = Listener {}
@@ -193,11 +193,11 @@ fn is_wholly_in_sight(tab: BrowserTab, leap: Int, height: Int) -> Bool {
 }
 
 // Once the list is at its end, the next turn scrolls whatever it's in.
-fn wheel_down_to(tab: BrowserTab, leap: Int, height: Int) {
+fn wheel_to(tab: BrowserTab, leap: Int, height: Int) {
   for _ in 0..4 {
-    below = hidden_parts(tab, leap, height).0
-    if below < 1.0 { return }
-    tab.scroll_by(css(".route ol"), 0.0, below.ceil())
+    (below, above) = hidden_parts(tab, leap, height)
+    if below < 1.0 and above < 1.0 { return }
+    tab.scroll_by(css(".route ol"), 0.0, if above < 1.0 { below.ceil() } else { -above.ceil() })
   }
 }
 
@@ -210,7 +210,7 @@ test "in a small laptop's window, a route's last leap comes into sight, and the 
   tab.click("Atlas")
   tab.click("A♭ open fifth: 6 leaps")
   if each(true, false) {
-    wheel_down_to(tab, 6, height)
+    wheel_to(tab, 6, height)
   } else {
     tab.focus("Add to progression")
     for _ in 0..6 { tab.press("tab") }
@@ -221,4 +221,43 @@ test "in a small laptop's window, a route's last leap comes into sight, and the 
     == ["Pip over Milo", "C♯ → E♭", "A♭ open fifth"]
   tab.click("A minor 7: 1 leap")
   expect tab.is_visible("1 leap to A minor 7")
+}
+
+// The route is as crowded as can be, with a long name, a touch screen's buttons and the news that
+// the progression is full. The widths on each side of 992 have the two layouts.
+test "in any window, each of a route's leaps comes wholly into sight, and so does the map" {
+  set_time_limit(120s)
+  (width, height) = each(
+    (320, 200),
+    (320, 288),
+    (320, 568),
+    (568, 232),
+    (667, 375),
+    (991, 500),
+    (992, 200),
+    (992, 576),
+    (1024, 640),
+    (1280, 576),
+  )
+  tab = open_with_touch("/?plan=0.0.0.0.1{"_0.1".repeat(7)}", width, height)
+  tab.click("Atlas")
+  tab.press_in("F♯ minor 7, no 5: 7 leaps", "enter")
+  tab.press_in("Add to progression", "enter")
+  tab.focus("Close")
+  for leap in 1..=7 {
+    tab.press("tab")
+    expect is_wholly_in_sight(tab, leap, height)
+  }
+
+  for leap in [6, 5, 4, 3, 2, 1, 7] {
+    wheel_to(tab, leap, height)
+    expect is_wholly_in_sight(tab, leap, height)
+  }
+
+  expect not tab.overflows_horizontally(css(".route, .route ol, .leap-line, .makes"))
+  tab.click("F♯ half step: 9 leaps")
+  wait(1s)
+  expect tab.is_visible("9 leaps to F♯ half step")
+  chosen = tab.bounding_box(css(".island[aria-pressed=true]"))
+  expect chosen.y > -1.0 and chosen.y + chosen.height < tab.bounding_box(css(".route")).y + 1.0
 }
