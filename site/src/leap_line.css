@@ -22,3 +22,9 @@
   .leap-line { grid-template-columns: auto 1fr; }
   .note { display: none; }
 }
+
+/* A route's lines have nothing beside them, so in a small laptop's panel the note still fits. */
+@media (62rem <= width < 75rem) {
+  :global(.route) .leap-line { grid-template-columns: 8rem 4.5rem 1fr; }
+  :global(.route) .note { display: block; }
+}
