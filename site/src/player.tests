@@ -155,3 +155,50 @@ test "whichever control moves the children, and whenever, they're heard where th
   wait(500ms)
   expect chord_shown(tab) == before or chords_heard()[batches..].has(chord_shown(tab))
 }
+
+test "One leap back takes back a leap that's in the air, and then the one before" {
+  tab = open_tab("/")
+  tab.type("Place in the trip", "3")
+  tab.click("One leap on")
+  wait(300ms)
+  tab.click("One leap back")
+  expect chord_shown(tab) == "D minor 7" and tab.is_visible("Leap 3 of 24")
+  wait(2s)
+  expect chord_shown(tab) == "D minor 7" and tab.is_visible("Leap 3 of 24")
+  tab.click("One leap back")
+  expect chord_shown(tab) == "F major 7" and tab.is_visible("Leap 2 of 24")
+}
+
+test "three quick leaps on and one back make two" {
+  tab = open_tab("/")
+  for key in [".", ".", ".", ","] {
+    tab.press(key)
+    wait(200ms)
+  }
+
+  wait(2s)
+  expect tab.is_visible("Leap 2 of 24")
+}
+
+test "a leap from the journey's end is taken back to its end" {
+  tab = open_tab("/")
+  tab.type("Place in the trip", "24")
+  tab.click("One leap on")
+  wait(200ms)
+  tab.click("One leap back")
+  wait(2s)
+  expect chord_shown(tab) == "C major 7" and tab.is_visible("Leap 24 of 24")
+}
+
+test "in play, the music goes on from where the leap that's taken back took off" {
+  tab = open_tab("/")
+  tab.click("Play")
+
+  // The fourth leap is in the air from 5.9 to 6.7 seconds.
+  wait(6300ms)
+  batches = chords_heard().size
+  tab.click("One leap back")
+  expect tab.is_visible("Leap 3 of 24") and tab.is_visible("Pause")
+  wait(2s)
+  expect chords_heard()[batches..] == ["D minor 7", "B♭ major 7"] and tab.is_visible("Leap 4 of 24")
+}
