@@ -1,5 +1,5 @@
 import test_tabs { css, open_tab, wait }
-import ./helpers { Listener, caption, chord_shown, chords_heard, drawn_at }
+import ./helpers { Listener, caption, chord_shown, chords_heard, drawn_at, link_to }
 
 with test_tabs, Speaker = Listener {}
 
@@ -201,4 +201,43 @@ test "in play, the music goes on from where the leap that's taken back took off"
   expect tab.is_visible("Leap 3 of 24") and tab.is_visible("Pause")
   wait(2s)
   expect chords_heard()[batches..] == ["D minor 7", "B♭ major 7"] and tab.is_visible("Leap 4 of 24")
+}
+
+// A journey, a progression that ends, one that goes round, and a route.
+test "from any stop of any trip, and however quickly, One leap back undoes One leap on" {
+  kind = each(0..4)
+  tab = open_tab(
+    [
+      "/?plan=0.4.7-MJ.PM",
+      link_to(["C major"]),
+      link_to(["C major"], "_home"),
+      "/?plan=0.4.7",
+    ][kind]
+  )
+  tab.set_frame_rate(2)
+  if kind == 3 {
+    tab.click("Atlas")
+    tab.click("D major: 4 leaps")
+    tab.click("Pause")
+  }
+
+  // A leap is in the air for 750 ms.
+  gap = each(0ms, 300ms, 749ms, 751ms, 3s)
+  last = (tab.attribute("Place in the trip", "max") else "").to_int() else panic("it has an end")
+  for stop in 0..=last {
+    tab.type("Place in the trip", "{stop}")
+    if tab.is_disabled("One leap on") { continue }
+    (standing, chord) = (tab.name_of(css(".globe")), chord_shown(tab))
+    for uses_keys in [false, true] {
+      if uses_keys { tab.press(".") } else { tab.click("One leap on") }
+      wait(gap)
+      if uses_keys { tab.press(",") } else { tab.click("One leap back") }
+      wait(2s)
+      expect tab.name_of(css(".globe")) == standing and chords_heard().last() == chord
+
+      // A leap that lands after going round is the first, and the stop before that is the start.
+      has_gone_round = stop == last and gap > 750ms
+      expect tab.value("Place in the trip") == "{if has_gone_round { 0 } else { stop }}"
+    }
+  }
 }

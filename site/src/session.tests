@@ -31,6 +31,7 @@ type Step =
   | flip_bass
   | play_or_pause
   | leap_on
+  | leap_on_and_back
   | slide(Pick)
   | pass_time(Pick)
 
@@ -185,6 +186,14 @@ fn take_step(tab: BrowserTab, edit model: Model, step: Step) {
     }
     :play_or_pause => if tab.is_enabled(css(".play")) { tab.click(css(".play")) }
     :leap_on => if tab.is_enabled("One leap on") { tab.click("One leap on") }
+    :leap_on_and_back => if tab.is_enabled("One leap on") {
+      tab.click("One leap on")
+
+      // If that only hurried the trip's last leap to its end, nobody is in the air.
+      took_off = position(tab) - if tab.is_enabled("One leap on") { 0 } else { 1 }
+      tab.click("One leap back")
+      expect position(tab) == took_off
+    }
     :slide(pick) => {
       last = number_in(tab.attribute("Place in the trip", "max") else "")
       tab.type("Place in the trip", "{pick % (last + 1)}")
@@ -239,7 +248,7 @@ fn shuffled_steps(seed: Int) -> List<Step> {
     ])
     steps.append([:one_more, :one_fewer, :undo, :redo, :choose_chord(picks[5])])
     steps.append([:add_chord(picks[8]), :remove_chord(picks[9]), :open_progression])
-    steps.append([:flip_come_home, :flip_named_only, :flip_bass])
+    steps.append([:flip_come_home, :flip_named_only, :flip_bass, :leap_on_and_back])
     steps.append([:play_or_pause, :leap_on, :slide(picks[6]), :pass_time(picks[7])])
   }
 
