@@ -86,7 +86,10 @@ pub fn show_leap(index: Int) {
   if was_playing { play(leaps_at_once: true) } else { hop() }
 }
 
-pub fn step_back() { go_to(max(@position - 1, 0)) }
+// A leap that's still in the air counts as made, so it's the one that's taken back.
+pub fn step_back() {
+  go_to(if @flight_progress is none { max(@position - 1, 0) } else { @position })
+}
 
 // Makes one leap, and stops there. A leap that's still in the air lands first, and if that was the
 // last, its chord is strummed.
