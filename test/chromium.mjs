@@ -79,6 +79,16 @@ export async function openTab(prelude) {
       await send("Emulation.setTouchEmulationEnabled", { enabled: touch })
     },
 
+    // Forces the system's colors, in a "light" or a "dark" theme. With no theme, it stops doing so.
+    async forceColors(theme) {
+      const features = [["forced-colors", "active"], ["prefers-color-scheme", theme]]
+        .map(([name, value]) => ({ name, value }))
+      await send("Emulation.setEmulatedMedia", { features: theme ? features : [] })
+    },
+
+    // A PNG of the window, in base64.
+    screenshot: async () => (await send("Page.captureScreenshot")).data,
+
     async visit(url) {
       await Promise.all([next("Page.loadEventFired"), send("Page.navigate", { url })])
     },

@@ -1,0 +1,124 @@
+#!/usr/bin/env node
+// Looks at the built page with the system's colors forced, which a page test can't ask for.
+import assert from "node:assert/strict"
+import { readFileSync } from "node:fs"
+import { after, test } from "node:test"
+import { openTab, serve } from "./chromium.mjs"
+
+const site = await serve(process.env.SITE)
+const tab = await openTab(readFileSync(new URL("eye.js", import.meta.url), "utf8"))
+after(() => Promise.all([tab.close(), site.close()]))
+
+const themes = ["light", "dark"]
+
+// Adds a style, in place of the last one. Nothing fades, so a screenshot needn't wait.
+const restyle = css => tab.run(css => {
+  const sheet = new CSSStyleSheet()
+  sheet.replaceSync(`*, ::before, ::after { transition: none !important; animation: none !important } ${css}`)
+  document.adoptedStyleSheets = [sheet]
+}, css)
+
+const waitFor = selector => tab.run(async selector => {
+  while (!document.querySelector(selector)) await new Promise(requestAnimationFrame)
+}, selector)
+
+async function press(selector) {
+  await waitFor(selector)
+  await tab.run(selector => document.querySelector(selector).click(), selector)
+}
+
+async function open(plan, page) {
+  await tab.visit(`${site.address}/?plan=${plan}`)
+  await restyle("")
+  await press(`[role=tab]:nth-of-type(${page})`)
+}
+
+const pauseAt = stop => tab.run(async stop => {
+  await new Promise(requestAnimationFrame)
+  const play = document.querySelector(".play")
+  if (play.textContent.includes("Pause")) play.click()
+  const ribbon = document.querySelector(".loom input")
+  ribbon.value = stop
+  ribbon.dispatchEvent(new Event("input", { bubbles: true }))
+  await new Promise(requestAnimationFrame)
+}, stop)
+
+const boxesOf = (selector, margin = 0) => tab.run((selector, margin) => {
+  return [...document.querySelectorAll(selector)].map(element => {
+    const { x, y, width, height } = element.getBoundingClientRect()
+    const name = element.ariaLabel ?? element.textContent
+    return { name, x: x - margin, y: y - margin, width: width + 2 * margin, height: height + 2 * margin }
+  })
+}, selector, margin)
+
+// How many pixels of each box stand out from what's there once the marks have been hidden.
+async function pixelsOf(marks, boxes) {
+  const shown = await tab.screenshot()
+  await restyle(`${marks} { visibility: hidden !important }`)
+  const hidden = await tab.screenshot()
+  await restyle("")
+  return tab.run((...args) => eye.countChanged(...args), boxes, shown, hidden)
+}
+
+// The same for a state, which is taken off an element and put back.
+async function pixelsOfState(selector, attribute, without) {
+  const boxes = await boxesOf(selector, 6), shown = await tab.screenshot()
+  await tab.run((selector, attribute, without) => {
+    const element = document.querySelector(selector), value = element.getAttribute(attribute)
+    window.putBack = () => element.setAttribute(attribute, value)
+    if (value === without) element.removeAttribute(attribute)
+    else element.setAttribute(attribute, value.replace(without, ""))
+  }, selector, attribute, without)
+
+  const hidden = await tab.screenshot()
+  await tab.run(() => putBack())
+  return (await tab.run((...args) => eye.countChanged(...args), boxes, shown, hidden))[0]
+}
+
+const inkOf = async boxes => tab.run((...args) => eye.countInk(...args), boxes, await tab.screenshot())
+
+const firstPlan = "0.4.7.11-RJ.PM.JR.MP"
+const pitches = "C C♯ D E♭ E F F♯ G A♭ A B♭ B".split(" ")
+
+for (const theme of themes) {
+  const inAtlas = (title, check) => test(`in a ${theme} theme, ${title}`, { timeout: 60_000 }, async () => {
+    await tab.resize(1280, 800)
+    await tab.forceColors(theme)
+    await open(firstPlan, 2)
+    await waitFor(".island")
+    await check()
+  })
+
+  inAtlas("the journey's chords have dots, and no others do", async () => {
+    const islands = await boxesOf(".island"), dots = await pixelsOf(".island::after", islands)
+    assert.deepEqual(
+      islands.filter((_, at) => dots[at] >= 12).map(island => island.name.split(":")[0]),
+      ["major 7", "minor 7"].flatMap(kind => pitches.map(pitch => `${pitch} ${kind}`)),
+    )
+  })
+
+  inAtlas("the sounding chord has a ring", async () => {
+    assert.deepEqual((await boxesOf(".sounding")).map(island => island.name), ["C major 7: 0 leaps"])
+    assert.ok(await pixelsOfState(".sounding", "class", "sounding") >= 150)
+  })
+
+  inAtlas("the playhead stands out", async () => {
+    for (const stop of [0, 12]) {
+      await pauseAt(stop)
+      const [playhead] = await boxesOf(".playhead"), [pixels] = await pixelsOf(".playhead", [playhead])
+      assert.ok(pixels >= 2 * playhead.height, `${pixels} pixels, at leap ${stop}`)
+    }
+  })
+
+  inAtlas("each playback button stands out", async () => {
+    const icons = await pixelsOf(".transport button svg", await boxesOf(".transport button"))
+    assert.deepEqual(icons.map(pixels => pixels >= 8), [true, true, true, true])
+  })
+
+  inAtlas("the names in a route's current leap can be read", async () => {
+    await press("[aria-label^='A♭ open fifth']")
+    await pauseAt(1)
+    const names = await boxesOf("[aria-current] .who b"), ink = await inkOf(names)
+    assert.deepEqual(names.filter((_, at) => ink[at] >= 60).map(it => it.name), ["Milo", "Juno"])
+  })
+}
