@@ -122,3 +122,71 @@ for (const theme of themes) {
     assert.deepEqual(names.filter((_, at) => ink[at] >= 60).map(it => it.name), ["Milo", "Juno"])
   })
 }
+
+// Each of these is hidden in turn. Between them, they're all that's drawn but words and borders.
+const kindsOfMark = ["svg", ":is(button, div, input, span):empty", "*::before", "*::after"]
+
+const states = [
+  [".sounding", "class", "sounding"],
+  ["[aria-pressed=true]", "aria-pressed", "true"],
+  [".leap-line[aria-current]", "aria-current", "step"],
+  ["[role=tab][aria-selected=true]", "aria-selected", "true"],
+]
+
+// The boxes of a kind of mark, or else of each run of words, that are wholly in the window.
+const boxesInSight = kind => tab.run(kind => {
+  const [selector, pseudo] = kind?.split("::") ?? ["*"]
+  return [...document.querySelectorAll("main *")].flatMap((element, at) => {
+    if (!element.matches(selector) || element.closest(":disabled, svg *")) return []
+    if (pseudo && getComputedStyle(element, `::${pseudo}`).content === "none") return []
+    const words = [...element.childNodes].filter(node => node.nodeType === Node.TEXT_NODE && node.data.trim())
+    return (kind ? [element] : words).flatMap((node, place) => {
+      const range = new Range()
+      range.selectNode(node)
+      const { x, y, width, height, bottom } = (kind ? element : range).getBoundingClientRect()
+      const onTop = document.elementFromPoint(x + width / 2, bottom - 1)
+      if (width < 2 || !element.parentElement.contains(onTop)) return []
+      const name = `${kind ?? node.data} in .${element.closest("[class]:not(svg)")?.classList[0]}`
+      return [{ key: `${kind} ${at} ${place}`, name, x, y, width, height }]
+    })
+  })
+}, kind)
+
+// How many pixels stand out, for each thing that's on show.
+async function survey() {
+  const found = new Map()
+  for (const kind of [...kindsOfMark, null]) {
+    const boxes = await boxesInSight(kind)
+    const counts = await (kind ? pixelsOf(kind, boxes) : inkOf(boxes))
+    boxes.forEach(({ key, name }, at) => found.set(key, { name, pixels: counts[at] }))
+  }
+
+  for (const [name, ...state] of states) {
+    if ((await boxesOf(name)).length) found.set(name, { name, pixels: await pixelsOfState(name, ...state) })
+  }
+
+  return found
+}
+
+for (const [title, width, page] of [["Journey", 1280, 1], ["a route", 1280, 2], ["a phone's progression", 390, 3]]) {
+  test(`what stands out on ${title} still does in either theme`, { timeout: 180_000 }, async () => {
+    await tab.resize(width, width < 992 ? 1400 : 800)
+    async function surveyIn(theme) {
+      await tab.forceColors(theme)
+      await open(`${firstPlan}_0.4.7_home`, page)
+      if (page === 2) await press("[aria-label^='D minor 7:']")
+      await pauseAt(1)
+      return survey()
+    }
+
+    const ordinary = await surveyIn(null), faded = new Set()
+    assert.ok(ordinary.size > 50)
+    for (const theme of themes) {
+      for (const [key, { name, pixels }] of await surveyIn(theme)) {
+        if (pixels < ordinary.get(key)?.pixels / 2) faded.add(`${theme}: ${name}`)
+      }
+    }
+
+    assert.deepEqual([...faded], [])
+  })
+}
