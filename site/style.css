@@ -35,3 +35,10 @@ body {
 .heading { display: flex; gap: 0.25rem; align-items: center; min-height: 2rem; }
 .heading h2 { flex: 1; margin: 0; color: var(--cream); font: 700 1.3rem var(--font-heading); letter-spacing: 0; }
 .hint { margin: 0 0 0.7rem; color: var(--muted-foreground); font-size: 0.85rem; }
+
+/* The system's colors are made to be seen on its own background, so only the globes keep the night. */
+@media (forced-colors: active) {
+  body { background: Canvas; }
+  .sky, .small-globe { border-radius: var(--radius); background: var(--night); forced-color-adjust: none; }
+  .sortable-handle { color: ButtonText; }
+}

@@ -183,7 +183,9 @@ for (const [title, width, page] of [["Journey", 1280, 1], ["a route", 1280, 2], 
     assert.ok(ordinary.size > 50)
     for (const theme of themes) {
       for (const [key, { name, pixels }] of await surveyIn(theme)) {
-        if (pixels < ordinary.get(key)?.pixels / 2) faded.add(`${theme}: ${name}`)
+        // A filled switch becomes the browser's own checkbox, which is an outline of 68 pixels.
+        const enough = name.endsWith(".switches") && name.includes("input") ? 50 : ordinary.get(key)?.pixels / 2
+        if (pixels < enough) faded.add(`${theme}: ${name}`)
       }
     }
 

@@ -67,3 +67,12 @@ td:empty::before { content: "~"; color: #313c7a; }
   tr svg { display: none; }
   .island { height: 2rem; border-radius: 5px; }
 }
+
+/* Forced colors take away backgrounds and shadows, so the marks are borders. The outline is left for the focus. */
+@media (forced-colors: active) {
+  .visited::after { top: 2px; right: 2px; width: 0; height: 0; border: 3px solid ButtonText; }
+  .sounding::before { content: ""; position: absolute; inset: -4px; border: 3px solid CanvasText; border-radius: 10px; pointer-events: none; }
+  .island[aria-pressed="true"] { background: Highlight; box-shadow: none; color: HighlightText; }
+  .island[aria-pressed="true"]::after { border-color: HighlightText; }
+  circle, polygon { stroke: CanvasText; }
+}

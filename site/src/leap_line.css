@@ -28,3 +28,9 @@
   :global(.route) .leap-line { grid-template-columns: 8rem 4.5rem 1fr; }
   :global(.route) .note { display: block; }
 }
+
+@media (forced-colors: active) {
+  .leap-line { transition: none; }
+  .leap-line[aria-current] { background: Highlight; box-shadow: none; }
+  .leap-line[aria-current] :is(span, b) { color: HighlightText; }
+}

@@ -39,3 +39,8 @@ path { fill: none; stroke: var(--child); vector-effect: non-scaling-stroke; }
 .slider { position: absolute; inset: 0; width: 100%; height: 100%; margin: 0; opacity: 0; cursor: ew-resize; appearance: none; }
 .slider::-webkit-slider-thumb { width: 1px; height: 4.75rem; appearance: none; }
 .slider::-moz-range-thumb { width: 1px; height: 4.75rem; border: 0; }
+
+@media (forced-colors: active) {
+  path { stroke: color-mix(in oklab, var(--child) 65%, CanvasText); }
+  .playhead { width: 5px; background: CanvasText; }
+}

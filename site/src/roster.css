@@ -22,3 +22,7 @@ li { display: grid; grid-template-columns: 4rem 4.4rem auto 1fr; gap: 0.6rem; al
   .name::before { display: none; }
   .friends { gap: 0.2rem; }
 }
+
+@media (forced-colors: active) {
+  .name::before { background: color-mix(in oklab, var(--child) 65%, CanvasText); forced-color-adjust: none; }
+}
