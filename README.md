@@ -18,15 +18,15 @@ It's written in Stet, whose pages are experimental. It has only been tried in Ch
     stet test           # runs the tests, some of them in Chromium. With --scripts, it tries the built page too
     stet release        # writes the site to site/dist
 
-## A question for the owner
-
-**What should Root and fifth play under a chord that has no perfect fifth?** Seven semitones above the root of B diminished is F♯, where no child stands, and a bar may strike only its chord's pitches. That rule is kept, so for now the bass takes the chord's own fifth, or else the root again, as [The bass](#the-bass) says.
-
 ## Limits
 
 - **A replaced plan doesn't survive a reload.** A tour, a surprise or Clear replaces it, in the address too. Undo brings it back, but keeps only 200 changes, and none after a reload. The browser's Back doesn't help.
 - **The keyboard can't sound one child's note.** A click on a child does, and it's the one thing that needs a pointer.
 - **The picture doesn't wait for slow speakers.** With wireless headphones, a child will land before their note is heard.
+- **After a break in the sound, the last bar's fifth may come late,** in the next bar.
+- **On a 320 pixel touch screen, Journey is cut off,** and has to be swiped sideways to read the ends of its rows. It fits at 360.
+- **On a narrow touch screen, the playback bar runs off both sides during a route or a progression.** At 320 pixels, the small globe and One leap on each lose up to 12. The button still works.
+- **When children share a pitch, dragging one by their side may move their neighbor.** Dragging by the middle takes the right child.
 
 ## The controls
 
@@ -53,6 +53,7 @@ It's written in Stet, whose pages are experimental. It has only been tried in Ch
 - **Root** strikes the chord's root as each bar begins, on a key from D2 to C♯3. It's chosen at first.
 - **Root and fifth** does that too, and halfway through the bar, with the arpeggio's fifth note, strikes the fifth above that root.
 - The bass strikes only the chord's pitches. If no child stands on the perfect fifth, it takes the diminished fifth, or else the augmented fifth, or else the root's key again. So it plays B and F under B diminished, C and A♭ under C augmented, and C twice under C major 7, no 5.
+- Bass notes may ring on into the next bar.
 - The choice goes for every bar that's played or saved. A strum has no bass.
 - Like a new arpeggio, a change is heard from the next bar whose leaper hasn't yet taken off. It doesn't stop the music, and isn't a step for Undo.
 
@@ -97,7 +98,8 @@ These hold for every start of three to five children.
 The proofs are about the answers that the page works out. They don't cover running out of memory or time, and rule out a panic or an endless wait only where the table says so. These are only tested:
 
 - **What's drawn.** Page tests read back the globe, the small globe, the ribbon and the lists, with a progression's marks. For several starts, they read every cell of the map by its headings, and compare it with a plain search of their own. The order of the map's rows and its arrow keys are tested by example, and so are how its rows' names break, how the sound settings fit from 320 pixels up, and keeping the focus and the small globe in sight in a narrow window.
-- **Which chord is shown and played, and when.** session.tests takes random steps on the page and on a plain model, and compares the two after each. Tests by example cover the tempo, the choice of bass, Pause, Undo, dragging and held keys.
+- **What can be seen and pressed.** atlas_page.tests brings each leap of a route into sight in a dozen windows, by the wheel and by Tab. test/notices.mjs piles up notices in five. test/swipes.mjs scrolls from each kind of control, and watches the music on every frame. test/contrast.mjs compares screenshots in the ordinary colors with those in a light and a dark forced theme. Touch and forced colors are emulated, so no real phone or contrast theme is tried.
+- **Which chord is shown and played, and when.** session.tests takes random steps on the page and on a plain model, and compares the two after each. player.tests tries One leap on and then One leap back from every stop of each kind of trip. Tests by example cover the tempo, the choice of bass, Pause, Undo, dragging and held keys.
 - **Names and roots.** A chord's root is proved to be one of its pitches, but not to be the one that a musician would choose. Nor is it proved that a name is right, or which chords have one for Named chords only. musician.tests has a chord book, spelled by letter, and checks all 4,095 chords against it. A new title needs a line there.
 - **A progression's numbers and speed.** In case the proved rule for a trip is itself misstated, plain_trips.tests compares the answers with a second, slow search. test/largest.mjs times five children and eight chords in the built page, where an answer takes 0.1 to 0.2 s.
 - **A MIDI file's bytes.** The proofs stop at the bars. sequencer.tests reads the files back, to check each note's key and time, the markers, the tempo, and which trip and bass were saved. One file with Root is compared byte for byte with what the page saved before there was a choice. No other music software has opened one.
@@ -126,5 +128,6 @@ The files in the table have no page in them, and nor do chords, midi, sketch, st
 The page uses Stet's look, icons, data_table, sortable, undo, tabs, menus, dialog, toasts, tooltips and shortcuts. It leaves out these parts:
 - extra/sortable/dragging, for the children. It has a finger rest before it lifts something, and here a child should follow at once.
 - extra/data_table/grid and widgets/list_keys, for the map's arrow keys. The grid is for selecting and editing cells, and list_keys goes along one line. Here the arrows go both ways, to the nearest chord across empty cells.
+- widgets/range_slider and extra/gestures, for the ribbon and Tempo. The first has two thumbs, and the second takes every finger, so the page couldn't scroll. slider.stet wraps the browser's own slider instead.
 - toasts, for saying that a chord was added. One would cover the button that adds the next.
 - `sound`, which fills samples on the audio thread. The browser's oscillators already keep time there, and need no https.
