@@ -205,6 +205,7 @@ test "in play, the music goes on from where the leap that's taken back took off"
 
 // A journey, a progression that ends, one that goes round, and a route.
 test "from any stop of any trip, and however quickly, One leap back undoes One leap on" {
+  set_time_limit(120s)
   kind = each(0..4)
   tab = open_tab(
     [

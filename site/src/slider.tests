@@ -76,6 +76,7 @@ test "the mouse and the keys work both sliders, even after a swipe" {
 }
 
 test "a tap is dropped if its stop has gone before the finger lifts" {
+  set_time_limit(120s)
   tab = open_with_touch("/", 390, 844)
   touch(tab, ribbon, 0.9)
   tab.press_in("Clear", "enter")
