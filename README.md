@@ -33,6 +33,7 @@ It's written in Stet, whose pages are experimental. It has only been tried in Ch
 - No notice covers the playback bar. In a narrow window they pile upward from just above it, with the newest lowest.
 - A swipe that scrolls the page does nothing else. The ribbon and Tempo follow a finger once it slides sideways, and take a tap when it lifts. A finger that stops the page coasting isn't a tap, and nor is one that lands beside another.
 - Every leap of a route can be scrolled wholly into sight, in any window from 320 pixels wide, and the map stays in use. In a narrow window the route floats over the map, unless the window is under 288 pixels high, and then it's below the map.
+- A leap's line shows the note that changes, as in "B → A", except in a window under 480 pixels wide. From 992 to 1,199 pixels, only a route's lines show it.
 - One leap on and One leap back both count a leap in the air as made, so One leap back returns to the stop where it took off, and any music goes on from there. Once a leap from the end of a trip that goes round has landed, it's leap 1, and One leap back goes to the start, where the children stand the same.
 - With the system's colors forced, the page takes them, and only the globes keep their night sky. The atlas keeps its dots and its ring, and the ribbon's threads keep the children's hues.
 
