@@ -34,3 +34,16 @@ test("each link in a burst of changes is to the plan on show", { timeout: 60_000
     assert.equal(link, `${site.address}/?plan=${(at + 1) % 12}.4.7-MJ`, `link ${at + 1} is ${link}`)
   }
 })
+
+test("a link that the clipboard refuses is put in the address bar", { timeout: 60_000 }, async () => {
+  await tab.visit(site.address)
+  const [notice, search] = await tab.run(async () => {
+    navigator.clipboard.writeText = () => Promise.reject(new DOMException("refused", "NotAllowedError"))
+    document.querySelector("[aria-label='Copy a link']").click()
+    while (!document.querySelector(".toast")) await new Promise(requestAnimationFrame)
+    return [document.querySelector(".toast").innerText.split("\n")[0], location.search]
+  })
+
+  assert.equal(notice, "This browser wouldn't copy the link. It's in the address bar.")
+  assert.equal(search, "?plan=0.4.7.11-RJ.PM.JR.MP")
+})

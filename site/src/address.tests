@@ -1,5 +1,5 @@
 import test_tabs { BrowserTab, css, open_tab }
-import ./helpers { Listener, chord_shown, open_with_touch }
+import ./helpers { Listener, chord_shown, chords_listed, open_with_touch }
 import ./speaker { Speaker }
 
 with test_tabs, Speaker = Listener {}
@@ -32,6 +32,16 @@ test "the copied link is to the plan on show" {
   link = tab.copied() else ""
   expect link.starts_with("http") and link.ends_with("/?plan=0.4.7.11-RJ.PM.JR.MP")
   expect tab.is_visible("Copied a link to this journey.")
+}
+
+test "a link with switches but no chords opens on Journey, and is copied as a journey" {
+  tab = open_tab("/?plan=0.4.7_home_named")
+  expect tab.is_visible("The order of leaps") and tab.count(css(".toast")) == 0
+  tab.click("Progression")
+  expect tab.is_checked("Come home") and tab.is_checked("Named chords only")
+  expect chords_listed(tab) == []
+  tab.click("Copy a link")
+  expect tab.is_visible("Copied a link to this journey.") and tab.count(css(".toast")) == 1
 }
 
 test "a link whose progression is damaged is refused whole" {

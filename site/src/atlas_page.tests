@@ -95,6 +95,50 @@ test "a route can become the order of leaps" {
   expect tab.is_visible("The order of leaps") and leap_lines(tab) == route and route.size == 4
 }
 
+test "Close stops a route, and brings back the journey with nothing to undo" {
+  tab = open_tab("/")
+  tab.click("Atlas")
+  tab.click("A♭ open fifth: 6 leaps")
+  wait(4s)
+  expect tab.is_visible("Leap 2 of 6") and tab.is_visible("Pause")
+  tab.click("Close")
+  wait(4s)
+  expect tab.is_visible("Play") and chord_shown(tab) == "C major 7" and tab.is_disabled("Undo")
+  expect tab.texts(css(".ribbon span")) == ["At the start", "24 leaps through 24 different chords"]
+  expect tab.is_visible("Choose a chord, and the children take a shortest way there.")
+}
+
+test "a journey plays on through a visit to the atlas" {
+  tab = open_tab("/")
+  tab.type("Place in the trip", "6")
+  tab.click("Play")
+  calls = (Speaker.hush.calls.size, Speaker.play.calls.size)
+  tab.click("Atlas")
+  expect tab.is_visible("Leap 6 of 24") and tab.is_visible("Pause")
+  expect tab.attribute(css(".sounding"), "data-tip") == "E♭ major 7"
+  tab.click("Journey")
+  expect tab.is_visible("Leap 6 of 24") and tab.is_visible("Pause")
+  expect tab.is_visible("Round 2 of 6")
+  expect (Speaker.hush.calls.size, Speaker.play.calls.size) == calls
+}
+
+test "a route that becomes the order plays on, keeps the progression, and is one step to undo" {
+  address = "/?plan=0.4.7.11-RJ.PM.JR.MP_0.4.7_home"
+  tab = open_tab(address)
+  tab.click("Atlas")
+  tab.click("C major 7: 0 leaps")
+  expect tab.is_visible("C major 7 is the start") and not tab.is_visible("Use as the order")
+  tab.click("A minor 7: 1 leap")
+  wait(2s)
+  expect tab.is_visible("Leap 1 of 1") and tab.is_visible("Pause")
+  tab.click("Use as the order")
+  expect tab.is_visible("The order of leaps") and tab.address() == "/?plan=0.4.7.11-RJ_0.4.7_home"
+  expect tab.is_visible("At the start") and tab.is_visible("Pause")
+  expect chords_heard().last() == "C major 7"
+  tab.click("Undo")
+  expect tab.address() == address and tab.is_disabled("Undo")
+}
+
 test "children who can't get anywhere are told so" {
   tab = open_tab("/")
   tab.click("One fewer")

@@ -50,6 +50,15 @@ test "a drag in mid-journey changes only that child's start" {
   expect tab.is_visible("At the start")
 }
 
+test "a child who's dragged to their own start sends everyone back, with nothing to undo" {
+  tab = open_tab("/")
+  tab.type("Place in the trip", "2")
+  carry(tab, 5, 7)
+  tab.pointer_up()
+  expect chord_shown(tab) == "C major 7" and tab.is_visible("At the start")
+  expect tab.is_disabled("Undo")
+}
+
 test "a click on a child only sounds their note" {
   tab = open_tab("/")
   tab.type("Place in the trip", "2")

@@ -2,6 +2,7 @@ import test_tabs { css, open_tab, wait }
 import ./helpers {
   Listener, caption, chord_shown, chords_heard, handle_of, leap_lines, move_by_keys,
 }
+import ./names
 import ./speaker { Speaker }
 
 with test_tabs, Speaker = Listener {}
@@ -74,6 +75,19 @@ test "there are three to five children, and Undo brings one back with their leap
   tab.click("One more")
   tab.click("One more")
   expect tab.is_disabled("One more") and chord_shown(tab) == "C 6/9"
+}
+
+test "Undo keeps the last 200 changes" {
+  set_time_limit(120s)
+  tab = open_tab("/?plan=0.4.7")
+  for change in 1..=201 { tab.type("Milo starts on", names.pitch_name(change % 12)) }
+  for _ in 0..200 {
+    expect tab.is_enabled("Undo")
+    tab.click("Undo")
+  }
+
+  expect tab.is_disabled("Undo")
+  expect chord_shown(tab) == "C♯ diminished" and tab.address() == "/?plan=1.4.7"
 }
 
 test "a child who leaves in mid-air doesn't stop the music, which starts over" {
