@@ -38,7 +38,7 @@ view Route(route: Trip, on.adopt) {
   live name = chord_name(route.end())
 
   fn adopt() {
-    studio.change_to(Plan { ..studio.plan, order: route.leaps })
+    studio.change_plan(Plan { ..studio.plan, order: route.leaps })
     on.adopt()
   }
 
@@ -75,7 +75,7 @@ view AddToProgression(chord: Chord) {
   var after_adding: Progression? = none
 
   fn add() {
-    studio.compose(studio.progression.with_chord(chord))
+    studio.change_progression(studio.progression.with_chord(chord))
     @after_adding = studio.progression
   }
 

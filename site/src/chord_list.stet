@@ -20,7 +20,7 @@ live rows = List.filled_by(@ids.size, turn => {
 fn move_chord(move: sortable.Move<RowId<Chord>>) {
   @moved_ids = @ids
   move.apply(edit @moved_ids, id => id)
-  studio.compose(studio.progression.with_chord_moved(move.from.index, move.to.index))
+  studio.change_progression(studio.progression.with_chord_moved(move.from.index, move.to.index))
 }
 
 pub view ChordList() {
@@ -30,7 +30,7 @@ pub view ChordList() {
       if not @rows.is_empty() {
         <button
           class="ghost small"
-          on.click={studio.compose(Progression { ..studio.progression, chords: [] })}
+          on.click={studio.change_progression(Progression { ..studio.progression, chords: [] })}
         >
           "Clear"
         </button>
@@ -69,7 +69,7 @@ view ChordRow(row: Row) {
     <button
       class="ghost icon small"
       aria-label="Remove chord {row.turn + 1}, {row.name}"
-      on.click={studio.compose(studio.progression.without_chord(row.turn))}
+      on.click={studio.change_progression(studio.progression.without_chord(row.turn))}
     >
       <Icon name={icons.x}/>
     </button>

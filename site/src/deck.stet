@@ -19,12 +19,12 @@ pub view Caption() {
       " leaps over "
       <b class="child-{leap.over}">{child_name(leap.over)}</b>
       {landing_words(player.places, leap)}
-    } else if not studio.has_trip {
-      "There's no way, so the children wait at the start."
-    } else if not studio.is_on_journey {
-      "The children are on {names.chord_name(player.places)}."
     } else {
-      "Nobody has a leap to make yet."
+      match studio.on_show {
+        :journey => "Nobody has a leap to make yet."
+        :route(_) | :progression(_) => "The children are on {names.chord_name(player.places)}."
+        :no_way => "There's no way, so the children wait at the start."
+      }
     }
   </p>
 }
@@ -38,7 +38,7 @@ fn landing_words(places: Places, leap: Leap) -> Text {
 
 pub view Transport() {
   <div class="transport" role="group" aria-label="Playback">
-    if not studio.is_on_journey { <SmallGlobe/> }
+    if studio.on_show is not :journey { <SmallGlobe/> }
     <IconButton label="Back to the start" icon={icons.skip_back} on.click={player.go_to(0)}/>
     <IconButton label="One leap back" icon={icons.chevron_left} on.click={player.step_back()}/>
     <button class="primary play" disabled={not studio.has_trip} on.click={player.toggle()}>

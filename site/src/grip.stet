@@ -49,7 +49,7 @@ pub fn release(pointer: Int) {
   if pointer != held.pointer { return }
 
   if held.draft is some(moved) {
-    if moved == studio.plan { player.go_to(0) } else { studio.change_to(moved) }
+    if moved == studio.plan { player.go_to(0) } else { studio.change_plan(moved) }
   } else {
     player.pluck(held.pitch)
   }

@@ -18,7 +18,7 @@ live ids = twins.ids_for(studio.plan.order, @moved_ids)
 fn move_leap(move: sortable.Move<RowId<Leap>>) {
   @moved_ids = @ids
   move.apply(edit @moved_ids, id => id)
-  studio.change_to(studio.plan.with_leap_moved(move.from.index, move.to.index))
+  studio.change_plan(studio.plan.with_leap_moved(move.from.index, move.to.index))
 }
 
 fn rows_of_round(round: Size) -> List<Row> {
@@ -55,7 +55,10 @@ pub view OrderList() {
         <span class="round muted">
           "Round {@round + 1} of {studio.journey.leaps.size / @order.size}"
         </span>
-        <button class="ghost small" on.click={studio.change_to(Plan { ..studio.plan, order: [] })}>
+        <button
+          class="ghost small"
+          on.click={studio.change_plan(Plan { ..studio.plan, order: [] })}
+        >
           "Clear"
         </button>
       }
@@ -97,7 +100,7 @@ view OrderRow(row: Row) {
     <button
       class="ghost icon small"
       aria-label="Remove leap {row.place_in_order + 1}, {leap_name(row.leap)}"
-      on.click={studio.change_to(studio.plan.without_leap(row.place_in_order))}
+      on.click={studio.change_plan(studio.plan.without_leap(row.place_in_order))}
     >
       <Icon name={icons.x}/>
     </button>

@@ -43,7 +43,10 @@ view Switches() {
         type="checkbox"
         role="switch"
         checked={studio.progression.comes_home}
-        on.change={studio.compose(Progression { ..studio.progression, comes_home: checked })}
+        on.change={studio.change_progression(Progression {
+          ..studio.progression,
+          comes_home: checked,
+        })}
       />
       "Come home"
     </label>
@@ -52,7 +55,10 @@ view Switches() {
         type="checkbox"
         role="switch"
         checked={studio.progression.is_named_only}
-        on.change={studio.compose(Progression { ..studio.progression, is_named_only: checked })}
+        on.change={studio.change_progression(Progression {
+          ..studio.progression,
+          is_named_only: checked,
+        })}
       />
       "Named chords only"
     </label>

@@ -13,14 +13,14 @@ pub view Roster() {
       <button
         class="ghost small"
         disabled={@count == fewest_children}
-        on.click={studio.change_to(studio.plan.without_last_child())}
+        on.click={studio.change_plan(studio.plan.without_last_child())}
       >
         <Icon name={icons.minus}/>"One fewer"
       </button>
       <button
         class="ghost small"
         disabled={@count == most_children}
-        on.click={studio.change_to(studio.plan.with_another_child())}
+        on.click={studio.change_plan(studio.plan.with_another_child())}
       >
         <Icon name={icons.plus}/>"One more"
       </button>
@@ -40,7 +40,7 @@ view ChildRow(child: Child, start: Pitch, count: Int) {
     <select
       aria-label="{child_name(child)} starts on"
       value={start}
-      on.change={studio.change_to(studio.plan.with_start(child, value))}
+      on.change={studio.change_plan(studio.plan.with_start(child, value))}
     >
       for pitch in 0..pitch_count { <option value="{pitch}">{pitch_name(pitch)}</option> }
     </select>
