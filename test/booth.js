@@ -16,9 +16,6 @@
     return lastTimer
   }
 
-  // Lets the page finish whatever is ready to run.
-  const settle = () => scheduler.postTask(() => {}, { priority: "background" })
-
   let tape, rendered
 
   // Notes are heard only while the context is running. Like a phone's, it has to be resumed first.
@@ -60,7 +57,7 @@
 
     async wait(seconds) {
       for (const endMs = nowMs + seconds * 1000; nowMs < endMs; ) {
-        await settle()
+        await hand.settle()
         if (state === "running") {
           const stopped = tape.suspend((Math.round(tape.currentTime * 1000) + stepMs - 1) / 1000)
           await Promise.all([stopped, roll()])
@@ -72,7 +69,7 @@
         }
       }
 
-      await settle()
+      await hand.settle()
     },
 
     tonesAtWork: () => [...stopTimes.values()].filter(time => time > tape.currentTime).length,

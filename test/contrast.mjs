@@ -1,13 +1,10 @@
 #!/usr/bin/env node
 // Looks at the built page with the system's colors forced, which a page test can't ask for.
 import assert from "node:assert/strict"
-import { readFileSync } from "node:fs"
-import { after, test } from "node:test"
-import { openTab, serve } from "./chromium.mjs"
+import { test } from "node:test"
+import { firstPlan, startTab } from "./page.mjs"
 
-const site = await serve(process.env.SITE)
-const tab = await openTab(readFileSync(new URL("eye.js", import.meta.url), "utf8"))
-after(() => Promise.all([tab.close(), site.close()]))
+const tab = await startTab("eye.js")
 
 const themes = ["light", "dark"]
 
@@ -18,29 +15,17 @@ const restyle = css => tab.run(css => {
   document.adoptedStyleSheets = [sheet]
 }, css)
 
-const waitFor = selector => tab.run(async selector => {
-  while (!document.querySelector(selector)) await new Promise(requestAnimationFrame)
-}, selector)
-
-async function press(selector) {
-  await waitFor(selector)
-  await tab.run(selector => document.querySelector(selector).click(), selector)
-}
-
 async function open(plan, page) {
-  await tab.visit(`${site.address}/?plan=${plan}`)
+  await tab.open(plan)
   await restyle("")
-  await press(`[role=tab]:nth-of-type(${page})`)
+  await tab.turnTo(page)
 }
 
 const pauseAt = stop => tab.run(async stop => {
-  await new Promise(requestAnimationFrame)
-  const play = document.querySelector(".play")
-  if (play.textContent.includes("Pause")) play.click()
-  const ribbon = document.querySelector(".loom input")
-  ribbon.value = stop
-  ribbon.dispatchEvent(new Event("input", { bubbles: true }))
-  await new Promise(requestAnimationFrame)
+  await hand.waitFrames(1)
+  if (hand.find(".play").textContent === "Pause") hand.press("Pause")
+  hand.set("Place in the trip", stop)
+  await hand.waitFrames(1)
 }, stop)
 
 const boxesOf = (selector, margin = 0) => tab.run((selector, margin) => {
@@ -77,15 +62,14 @@ async function pixelsOfState(selector, attribute, without) {
 
 const inkOf = async boxes => tab.run((...args) => eye.countInk(...args), boxes, await tab.screenshot())
 
-const firstPlan = "0.4.7.11-RJ.PM.JR.MP"
 const pitches = "C C♯ D E♭ E F F♯ G A♭ A B♭ B".split(" ")
 
 for (const theme of themes) {
   const inAtlas = (title, check) => test(`in a ${theme} theme, ${title}`, { timeout: 60_000 }, async () => {
     await tab.resize(1280, 800)
     await tab.forceColors(theme)
-    await open(firstPlan, 2)
-    await waitFor(".island")
+    await open(firstPlan, "Atlas")
+    await tab.waitFor(".island")
     await check()
   })
 
@@ -116,7 +100,7 @@ for (const theme of themes) {
   })
 
   inAtlas("the names in a route's current leap can be read", async () => {
-    await press("[aria-label^='A♭ open fifth']")
+    await tab.press("[aria-label^='A♭ open fifth']")
     await pauseAt(1)
     const names = await boxesOf("[aria-current] .who b"), ink = await inkOf(names)
     assert.deepEqual(names.filter((_, at) => ink[at] >= 60).map(it => it.name), ["Milo", "Juno"])
@@ -168,13 +152,17 @@ async function survey() {
   return found
 }
 
-for (const [title, width, page] of [["Journey", 1280, 1], ["a route", 1280, 2], ["a phone's progression", 390, 3]]) {
+for (const [title, width, page] of [
+  ["Journey", 1280, "Journey"],
+  ["a route", 1280, "Atlas"],
+  ["a phone's progression", 390, "Progression"],
+]) {
   test(`what stands out on ${title} still does in either theme`, { timeout: 180_000 }, async () => {
     await tab.resize(width, width < 992 ? 1400 : 800)
     async function surveyIn(theme) {
       await tab.forceColors(theme)
       await open(`${firstPlan}_0.4.7_home`, page)
-      if (page === 2) await press("[aria-label^='D minor 7:']")
+      if (page === "Atlas") await tab.press("[aria-label^='D minor 7:']")
       await pauseAt(1)
       return survey()
     }

@@ -2,16 +2,13 @@
 // Piles up notices in the built page. A page test can't have the clipboard refuse a link, and that's
 // the one notice that comes in any number.
 import assert from "node:assert/strict"
-import { after, test } from "node:test"
-import { openTab, serve } from "./chromium.mjs"
+import { test } from "node:test"
+import { startTab } from "./page.mjs"
 
-const site = await serve(process.env.SITE)
-const tab = await openTab("")
-after(() => Promise.all([tab.close(), site.close()]))
+const tab = await startTab()
 
 // Copies a link, and says what's wrong on any frame from then until the notices are still.
 const faultsAfterCopying = isAllowed => tab.run(async isAllowed => {
-  while (!document.querySelector(".tools")) await new Promise(requestAnimationFrame)
   const asked = new Promise(resolve => {
     navigator.clipboard.writeText = async () => {
       resolve()
@@ -19,16 +16,16 @@ const faultsAfterCopying = isAllowed => tab.run(async isAllowed => {
     }
   })
 
-  document.querySelector("[aria-label='Copy a link']").click()
+  hand.press("Copy a link")
   await asked
-  await scheduler.postTask(() => {}, { priority: "background" })
+  await hand.settle()
 
   const faults = new Set()
-  const list = document.querySelector(".toasts")
+  const list = hand.find(".toasts")
   const isAt = (x, y, element) => element.contains(document.elementFromPoint(x, y))
   do {
-    await new Promise(requestAnimationFrame)
-    const bar = document.querySelector(".transport").getBoundingClientRect()
+    await hand.waitFrames(1)
+    const bar = hand.find(".transport").getBoundingClientRect()
     for (let x = bar.left + 1; x < bar.right; x += 20) {
       for (const y of [bar.top, bar.top + bar.height / 2, bar.bottom - 1]) {
         if (isAt(x, y, list)) faults.add("a notice covers the playback bar")
@@ -48,7 +45,7 @@ for (const [width, height] of [[320, 256], [390, 844], [667, 375], [991, 1200], 
   test(`no notice covers the playback bar at ${width}×${height}`, { timeout: 120_000 }, async () => {
     await tab.resize(width, height, { touch: true })
     for (const plan of ["bad", "0.4.7_0.4.9"]) {
-      await tab.visit(`${site.address}/?plan=${plan}`)
+      await tab.open(plan)
       for (const [at, isAllowed] of [true, false, false, false, false, true].entries()) {
         assert.deepEqual(await faultsAfterCopying(isAllowed), [], `${plan}, copy ${at + 1}`)
       }

@@ -1,14 +1,11 @@
 #!/usr/bin/env node
 // Plays the built page in Chromium, records what would go to the loudspeaker, and listens to that.
 import assert from "node:assert/strict"
-import { readFileSync } from "node:fs"
-import { after, test } from "node:test"
-import { openTab, serve } from "./chromium.mjs"
+import { test } from "node:test"
 import { Sound, keyName, keyNamed } from "./ear.mjs"
+import { firstPlan, longestPlan, startTab } from "./page.mjs"
 
-const site = await serve(process.env.SITE)
-const tab = await openTab(readFileSync(new URL("booth.js", import.meta.url), "utf8"))
-after(() => Promise.all([tab.close(), site.close()]))
+const tab = await startTab("booth.js")
 
 const instruments = ["harp", "music_box", "marimba"]
 const basses = ["root", "root_and_fifth"]
@@ -19,32 +16,20 @@ const silent = 0.001
 
 const wait = seconds => tab.run(seconds => booth.wait(seconds), seconds)
 
-// Clicks with the mouse, on an element or on the button that has this label.
+// Clicks with the mouse, in the middle of a target.
 async function click(target) {
   await tab.clickAt(await tab.run(target => {
-    const element = target.startsWith(".")
-      ? document.querySelector(target)
-      : [...document.querySelectorAll("button")]
-        .find(button => (button.ariaLabel ?? button.textContent) === target)
-    const box = element.getBoundingClientRect()
+    const box = hand.find(target).getBoundingClientRect()
     return { x: box.x + box.width / 2, y: box.y + box.height / 2 }
   }, target))
   await wait(0)
 }
 
-function set(label, value) {
-  return tab.run((label, value) => {
-    const control = document.querySelector(`[aria-label="${label}"]`)
-    control.value = value
-    for (const type of ["input", "change"]) control.dispatchEvent(new Event(type, { bubbles: true }))
-  }, label, value)
-}
-
 // Opens a plan, sets the controls that have these labels, and records what the steps play.
 async function record({ plan, seconds, ...controls }, steps) {
-  await tab.visit(`${site.address}/?plan=${plan}`)
+  await tab.open(plan)
   await tab.run(seconds => booth.load(seconds), seconds)
-  for (const [label, value] of Object.entries(controls)) await set(label, value)
+  for (const [label, value] of Object.entries(controls)) await tab.set(label, value)
 
   await steps()
   const ears = await tab.run(() => booth.finish())
@@ -116,7 +101,7 @@ test("an arpeggio rolls in time, over its root, and a leap lands with a chime", 
 })
 
 // Falling thirds begins on C major 7, whose bass is C3 and G3. Its arpeggio keeps above them.
-const slowTwoStep = { plan: "0.4.7.11-RJ.PM.JR.MP", seconds: 4, Tempo: 16, Bass: "root_and_fifth" }
+const slowTwoStep = { plan: firstPlan, seconds: 4, Tempo: 16, Bass: "root_and_fifth" }
 
 test("the bass's fifth is heard half a bar after its root, and as strongly", async () => {
   const sound = await record(slowTwoStep, async () => {
@@ -240,7 +225,6 @@ test("after a laptop's sleep, the music goes on with the next bar and doesn't ru
   assert.deepEqual(heard.map(keyName), tune)
 })
 
-const longJourney = "0.2.4.7.9-MR.MT.RJ.JP.PT.TM.TP"
 const tonesAtWork = () => tab.run(() => booth.tonesAtWork())
 
 // The fastest music keeps about 150 tones at work. A desktop's Chromium falls behind at about 1,000.
@@ -248,10 +232,10 @@ const mostTones = 300
 
 test("sliding along the ribbon doesn't overwork the browser", async () => {
   for (const Bass of basses) {
-    await record({ plan: longJourney, seconds: 1.5, Bass }, async () => {
+    await record({ plan: longestPlan, seconds: 1.5, Bass }, async () => {
       await click("Play")
       for (let stop = 1; stop <= 60; stop++) {
-        await set("Place in the trip", stop)
+        await tab.set("Place in the trip", stop)
         await wait(0.016)
       }
 
@@ -263,8 +247,8 @@ test("sliding along the ribbon doesn't overwork the browser", async () => {
 
 // The ways of making sound that someone can repeat quickly. Each is told how many came before it.
 const gestures = {
-  "sliding along the ribbon": count => set("Place in the trip", count + 1),
-  "changing a start": count => set("Milo starts on", (count + 1) % 12),
+  "sliding along the ribbon": count => tab.set("Place in the trip", count + 1),
+  "changing a start": count => tab.set("Milo starts on", (count + 1) % 12),
   "leaping on": () => click("One leap on"),
   "going back to the start": () => click("Back to the start"),
   "playing and pausing": () => click(".play"),
@@ -283,12 +267,12 @@ test("however sound is made, the work stays small, and Pause ends it", async () 
   const faults = []
   for (const [name, gesture] of Object.entries(gestures)) {
     for (const isPlaying of [false, true]) {
-      await record({ plan: longJourney, seconds: 2 }, async () => {
+      await record({ plan: longestPlan, seconds: 2 }, async () => {
         if (isPlaying) await click("Play")
         await repeat(gesture, 30)
         const busy = await tonesAtWork()
         await click(".play")
-        if (await tab.run(() => document.querySelector(".play").textContent) === "Pause") {
+        if (await tab.run(() => hand.find(".play").textContent) === "Pause") {
           await click("Pause")
         }
 
@@ -308,7 +292,7 @@ test("whatever is asked for while sound is withheld, it comes back no louder", a
   const all = { ...gestures, "pressing a child": () => click(".child[data-name=Milo] .handle") }
   const faults = []
   for (const [name, gesture] of Object.entries(all)) {
-    const sound = await record({ plan: longJourney, seconds: 1.5 }, async () => {
+    const sound = await record({ plan: longestPlan, seconds: 1.5 }, async () => {
       await tab.run(() => booth.withhold("unanswered"))
       await repeat(gesture, 61)
       await tab.run(() => booth.allow())

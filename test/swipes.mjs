@@ -2,64 +2,26 @@
 // Scrolls the built page with a finger, from each kind of control, and watches the music on every
 // frame. A page test can't, since its frames are simulated and its page never coasts.
 import assert from "node:assert/strict"
-import { after, test } from "node:test"
-import { openTab, serve } from "./chromium.mjs"
+import { test } from "node:test"
+import { firstPlan, startTab } from "./page.mjs"
 
-function watch() {
-  let tones = 0
-  const { start } = AudioScheduledSourceNode.prototype
-  AudioScheduledSourceNode.prototype.start = function (time) {
-    tones++
-    start.call(this, time)
-  }
-
-  const music = () => {
-    const words = [...document.querySelectorAll(".ribbon p, .play, .tempo")].map(it => it.textContent)
-    const values = [...document.querySelectorAll("input, select")].map(it => it.value + it.checked)
-    return [tones, location.search, ...words, ...values].join()
-  }
-
-  window.nextFrames = async count => {
-    for (let frame = 0; frame < count; frame++) await new Promise(requestAnimationFrame)
-  }
-
-  let before, seen = {}
-  addEventListener("scroll", () => { seen.scrolled = true }, { capture: true })
-  window.beginWatching = () => {
-    before = music()
-    seen = { scrolled: false, changed: false }
-  }
-
-  window.whatWasSeen = () => nextFrames(2).then(() => seen)
-  requestAnimationFrame(function look() {
-    if (music() !== before) seen.changed = true
-    requestAnimationFrame(look)
-  })
-}
-
-const site = await serve(process.env.SITE)
-const tab = await openTab(`(${watch})()`)
-after(() => Promise.all([tab.close(), site.close()]))
+const tab = await startTab("watcher.js")
 await tab.resize(390, 500, { touch: true })
 
 const onlyScrolled = { scrolled: true, changed: false }
 const sliders = [".loom input", ".tempo input"]
 
 async function open(page) {
-  await tab.visit(`${site.address}/?plan=0.4.7.11-RJ.PM.JR.MP_0.4.9`)
-  await tab.run(async page => {
-    while (!document.querySelector("[role=tab]")) await nextFrames(1)
-    document.querySelectorAll("[role=tab]")[page].click()
-    await nextFrames(2)
-  }, page)
+  await tab.open(`${firstPlan}_0.4.9`)
+  await tab.turnTo(page)
 }
 
 // Brings an element into the window, and begins to watch. It returns a point toward its right end.
 const aimAt = selector => tab.run(async selector => {
-  const element = document.querySelector(selector)
+  const element = hand.find(selector)
   element.scrollIntoView({ block: "center" })
-  await nextFrames(3)
-  beginWatching()
+  await hand.waitFrames(3)
+  watcher.begin()
   const { x, y, width, height } = element.getBoundingClientRect()
   return { x: x + 0.8 * width, y: y + height / 2 }
 }, selector)
@@ -73,15 +35,15 @@ async function swipe(from, path, { coasts = false } = {}) {
 }
 
 const middleOf = selector => tab.run(selector => {
-  const { y, height } = document.querySelector(selector).getBoundingClientRect()
+  const { y, height } = hand.find(selector).getBoundingClientRect()
   return y + height / 2
 }, selector)
 
-const seen = () => tab.run(() => whatWasSeen())
+const seen = () => tab.run(() => watcher.report())
 
 test("a swipe that scrolls does nothing else, whatever it starts on", { timeout: 120_000 }, async () => {
   const tried = new Set(), didMore = [], didNotScroll = []
-  for (const page of [0, 1, 2]) {
+  for (const page of ["Journey", "Atlas", "Progression"]) {
     await open(page)
     const kinds = await tab.run(() => {
       const controls = document.querySelectorAll("main :is(button, input, select, label, .child)")
@@ -122,18 +84,18 @@ const paths = {
 for (const slider of sliders) {
   for (const [title, path] of Object.entries(paths)) {
     test(`from ${slider}, a swipe that ${title} only scrolls`, { timeout: 60_000 }, async () => {
-      await open(0)
+      await open("Journey")
       await swipe(await aimAt(slider), path)
       assert.deepEqual(await seen(), onlyScrolled)
     })
   }
 
   test(`a finger on ${slider} does nothing while another scrolls`, { timeout: 60_000 }, async () => {
-    await open(0)
+    await open("Journey")
     const { x, y } = await aimAt(slider)
     await tab.touch("touchStart", { x: 5, y })
     for (const up of [20, 40]) await tab.touch("touchMove", { x: 5, y: y - up })
-    await tab.run(() => nextFrames(3))
+    await tab.waitFrames(3)
     await tab.touch("touchStart", { x: 5, y: y - 40 }, { x, y: await middleOf(slider) })
     await tab.touch("touchEnd")
     assert.deepEqual(await seen(), onlyScrolled)
@@ -143,7 +105,7 @@ for (const slider of sliders) {
 // The page coasts in real time, so on a busy machine the finger may miss, or come too late.
 test("a finger that stops the page coasting isn't a tap", { timeout: 120_000 }, async context => {
   for (let attempt = 0; attempt < 10; attempt++) {
-    await open(0)
+    await open("Journey")
     const { y } = await aimAt(".loom input")
     await tab.run(() => addEventListener("touchstart", event => {
       window.wasCaught = !event.cancelable && event.target.matches(".loom input")
