@@ -45,15 +45,24 @@ async function pixelsOf(marks, boxes) {
   return tab.run((...args) => eye.countChanged(...args), boxes, shown, hidden)
 }
 
-// The same for a state, which is taken off an element and put back.
-async function pixelsOfState(selector, attribute, without) {
-  const boxes = await boxesOf(selector, 6), shown = await tab.screenshot()
-  await tab.run((selector, attribute, without) => {
-    const element = document.querySelector(selector), value = element.getAttribute(attribute)
+// An element is in a state while one of its attributes has a word.
+const states = {
+  sounding: { selector: ".sounding", attribute: "class", word: "sounding" },
+  chosen: { selector: "[aria-pressed=true]", attribute: "aria-pressed", word: "true" },
+  current: { selector: ".leap-line[aria-current]", attribute: "aria-current", word: "step" },
+  open: { selector: "[role=tab][aria-selected=true]", attribute: "aria-selected", word: "true" },
+}
+
+// How many pixels a state makes stand out. Its word is taken off the element, and then put back.
+async function pixelsOfState(state) {
+  const boxes = await boxesOf(state.selector, 6), shown = await tab.screenshot()
+  await tab.run(({ selector, attribute, word }) => {
+    const element = hand.find(selector), value = element.getAttribute(attribute)
     window.putBack = () => element.setAttribute(attribute, value)
-    if (value === without) element.removeAttribute(attribute)
-    else element.setAttribute(attribute, value.replace(without, ""))
-  }, selector, attribute, without)
+    const otherWords = value.split(" ").filter(other => other !== word)
+    if (otherWords.length) element.setAttribute(attribute, otherWords.join(" "))
+    else element.removeAttribute(attribute)
+  }, state)
 
   const hidden = await tab.screenshot()
   await tab.run(() => putBack())
@@ -83,7 +92,7 @@ for (const theme of themes) {
 
   inAtlas("the sounding chord has a ring", async () => {
     assert.deepEqual((await boxesOf(".sounding")).map(island => island.name), ["C major 7: 0 leaps"])
-    assert.ok(await pixelsOfState(".sounding", "class", "sounding") >= 150)
+    assert.ok(await pixelsOfState(states.sounding) >= 150)
   })
 
   inAtlas("the playhead stands out", async () => {
@@ -110,47 +119,29 @@ for (const theme of themes) {
 // Each of these is hidden in turn. Between them, they're all that's drawn but words and borders.
 const kindsOfMark = ["svg", ":is(button, div, input, span):empty", "*::before", "*::after"]
 
-const states = [
-  [".sounding", "class", "sounding"],
-  ["[aria-pressed=true]", "aria-pressed", "true"],
-  [".leap-line[aria-current]", "aria-current", "step"],
-  ["[role=tab][aria-selected=true]", "aria-selected", "true"],
-]
-
-// The boxes of a kind of mark, or else of each run of words, that are wholly in the window.
-const boxesInSight = kind => tab.run(kind => {
-  const [selector, pseudo] = kind?.split("::") ?? ["*"]
-  return [...document.querySelectorAll("main *")].flatMap((element, at) => {
-    if (!element.matches(selector) || element.closest(":disabled, svg *")) return []
-    if (pseudo && getComputedStyle(element, `::${pseudo}`).content === "none") return []
-    const words = [...element.childNodes].filter(node => node.nodeType === Node.TEXT_NODE && node.data.trim())
-    return (kind ? [element] : words).flatMap((node, place) => {
-      const range = new Range()
-      range.selectNode(node)
-      const { x, y, width, height, bottom } = (kind ? element : range).getBoundingClientRect()
-      const onTop = document.elementFromPoint(x + width / 2, bottom - 1)
-      if (width < 2 || !element.parentElement.contains(onTop)) return []
-      const name = `${kind ?? node.data} in .${element.closest("[class]:not(svg)")?.classList[0]}`
-      return [{ key: `${kind} ${at} ${place}`, name, x, y, width, height }]
-    })
-  })
-}, kind)
-
-// How many pixels stand out, for each thing that's on show.
+// How many pixels stand out, for each mark, run of words and state that's on show.
 async function survey() {
   const found = new Map()
-  for (const kind of [...kindsOfMark, null]) {
-    const boxes = await boxesInSight(kind)
-    const counts = await (kind ? pixelsOf(kind, boxes) : inkOf(boxes))
-    boxes.forEach(({ key, name }, at) => found.set(key, { name, pixels: counts[at] }))
+  const note = (boxes, counts) => boxes.forEach((box, at) => found.set(box.key, { ...box, pixels: counts[at] }))
+  for (const kind of kindsOfMark) {
+    const marks = await tab.run(kind => eye.marksInSight(kind), kind)
+    note(marks, await pixelsOf(kind, marks))
   }
 
-  for (const [name, ...state] of states) {
-    if ((await boxesOf(name)).length) found.set(name, { name, pixels: await pixelsOfState(name, ...state) })
+  const words = await tab.run(() => eye.wordsInSight())
+  note(words, await inkOf(words))
+
+  for (const state of Object.values(states)) {
+    const name = state.selector
+    if ((await boxesOf(name)).length) found.set(name, { name, pixels: await pixelsOfState(state) })
   }
 
   return found
 }
+
+// In forced colors, a filled switch becomes the browser's own checkbox, which is an outline of 68
+// pixels. Anything else has to keep half of its pixels.
+const enoughForASwitch = 50
 
 for (const [title, width, page] of [
   ["Journey", 1280, "Journey"],
@@ -170,9 +161,8 @@ for (const [title, width, page] of [
     const ordinary = await surveyIn(null), faded = new Set()
     assert.ok(ordinary.size > 50)
     for (const theme of themes) {
-      for (const [key, { name, pixels }] of await surveyIn(theme)) {
-        // A filled switch becomes the browser's own checkbox, which is an outline of 68 pixels.
-        const enough = name.endsWith(".switches") && name.includes("input") ? 50 : ordinary.get(key)?.pixels / 2
+      for (const [key, { name, role, pixels }] of await surveyIn(theme)) {
+        const enough = role === "switch" ? enoughForASwitch : ordinary.get(key)?.pixels / 2
         if (pixels < enough) faded.add(`${theme}: ${name}`)
       }
     }

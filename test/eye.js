@@ -20,13 +20,48 @@
     }
   }
 
+  // The page's elements, apart from what's disabled or inside a picture. Each has a number that's
+  // the same in any colors.
+  const numberedElements = () => [...document.querySelectorAll("main *").entries()]
+    .filter(([, element]) => !element.closest(":disabled, svg *"))
+
+  // Gives the box of something that an element draws, or nothing if it isn't wholly in the window.
+  function inSight(element, { x, y, width, height, bottom }, { what, ...rest }) {
+    const onTop = document.elementFromPoint(x + width / 2, bottom - 1)
+    if (width < 2 || !element.parentElement.contains(onTop)) return []
+    const name = `${what} in .${element.closest("[class]:not(svg)")?.classList[0]}`
+    return [{ name, x, y, width, height, ...rest }]
+  }
+
   window.eye = {
+    // The box of each mark that a selector matches. One that's an element has its ARIA role, and a
+    // ::before or an ::after has its element's box.
+    marksInSight(kind) {
+      const [selector, pseudo] = kind.split("::")
+      return numberedElements().flatMap(([number, element]) => {
+        if (!element.matches(selector)) return []
+        if (pseudo && getComputedStyle(element, `::${pseudo}`).content === "none") return []
+        const about = { key: `${kind} ${number}`, what: kind, role: pseudo ? null : element.role }
+        return inSight(element, element.getBoundingClientRect(), about)
+      })
+    },
+
+    // The box of each run of words.
+    wordsInSight: () => numberedElements().flatMap(([number, element]) => {
+      const runs = [...element.childNodes].filter(node => node.nodeType === Node.TEXT_NODE && node.data.trim())
+      return runs.flatMap((run, place) => {
+        const range = new Range()
+        range.selectNode(run)
+        return inSight(element, range.getBoundingClientRect(), { key: `words ${number} ${place}`, what: run.data })
+      })
+    }),
+
     // Compares each box in two screenshots, of which one has a mark and the other hasn't.
     async countChanged(boxes, ...pngs) {
       const [one, other] = await Promise.all(pngs.map(read))
       return boxes.map(box => {
-        const without = other(box)
-        return one(box).filter((lightness, at) => standsOut(lightness, without[at])).length
+        const unmarked = other(box)
+        return one(box).filter((lightness, at) => standsOut(lightness, unmarked[at])).length
       })
     },
 
