@@ -1,5 +1,5 @@
-import test_tabs { BoundingBox, BrowserTab, css, open_blank_tab, open_tab, wait }
-import ./helpers { Listener }
+import test_tabs { BoundingBox, BrowserTab, css, open_tab, wait }
+import ./helpers { Listener, open_slowly_drawn, open_with_touch }
 
 test "the globe marks the pitches that are stood on, and names their chord" with test_tabs {
   tab = open_tab("/")
@@ -35,10 +35,7 @@ test "the fullest screens fit a phone, and Play stays in the window" with test_t
 }
 
 test "the panel's tools fit the narrowest touch screen" with test_tabs {
-  tab = open_blank_tab()
-  tab.add_touch_screen()
-  tab.visit("/")
-  tab.resize(320, 800)
+  tab = open_with_touch("/", 320, 800)
   (panel, last) = (tab.bounding_box(css(".panel")), tab.bounding_box("How it works"))
   expect last.x + last.width <= panel.x + panel.width
 }
@@ -70,8 +67,7 @@ fn is_focus_in_sight(tab: BrowserTab, height: Int) -> Bool {
 test "at any size, what the keyboard reaches is in sight" with test_tabs, Speaker = Listener {} {
   set_time_limit(120s)
   (width, height) = each((390, 800), (640, 400), (1280, 800))
-  tab = open_tab("/?plan=0.4.7-MP.PM.JM.JP")
-  tab.set_frame_rate(2)
+  tab = open_slowly_drawn("/?plan=0.4.7-MP.PM.JM.JP")
   tab.resize(width, height)
   tab.focus("Place in the trip")
   while not tab.is_focused("Remove leap 4, Juno over Pip") {
@@ -92,8 +88,7 @@ test "at any size, the keyboard's way through a progression is in sight"
     with test_tabs, Speaker = Listener {} {
   set_time_limit(120s)
   (width, height) = each((320, 568), (640, 400), (1280, 500))
-  tab = open_tab("/?plan=0.4.7.11_0.4.7.9_0.4.5.9_0.2.5.9_home")
-  tab.set_frame_rate(2)
+  tab = open_slowly_drawn("/?plan=0.4.7.11_0.4.7.9_0.4.5.9_0.2.5.9_home")
   tab.resize(width, height)
   tab.focus("Save as MIDI")
   while not tab.is_focused(css(".progression ol li:last-child button")) {

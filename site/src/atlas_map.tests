@@ -1,7 +1,7 @@
 // The proofs stop at the chart. These read all of the map that's drawn from it, as a musician
 // would.
 import test_tabs { BrowserTab, css, open_tab, wait }
-import ./helpers { Listener, chord_shown, every_chord, leap_lines }
+import ./helpers { Listener, chord_shown, every_chord, leap_lines, open_atlas }
 import ./musician { played_for, read_note }
 import ./speaker { Speaker }
 
@@ -51,12 +51,6 @@ fn read_map(tab: BrowserTab) -> List<(List<Int>, Int)> {
   }
 
   found.sorted()
-}
-
-fn open_atlas(start: [Int]) -> BrowserTab {
-  tab = open_tab("/?plan={start.map(pitch => "{pitch}").join(".")}")
-  tab.click("Atlas")
-  tab
 }
 
 test "the map that's drawn has each reachable chord once, with the fewest leaps to it" {

@@ -1,19 +1,16 @@
 import test_tabs { BrowserTab, css, open_tab, wait }
-import ./helpers { Listener, caption, chord_shown, chords_heard, leap_lines, open_with_touch }
+import ./helpers {
+  Listener, caption, choose_tour, chord_shown, chords_heard, leap_lines, open_atlas,
+  open_slowly_drawn, open_with_touch,
+}
 import ./speaker { Speaker }
 
 with test_tabs, Speaker = Listener {}
 
-// Three children on C, E and G.
-fn open_c_major_atlas() -> BrowserTab {
-  tab = open_tab("/")
-  tab.click("One fewer")
-  tab.click("Atlas")
-  tab
-}
+const c_major: List<Int> = [0, 4, 7]
 
 test "the map has a button for each reachable chord, under its root" {
-  tab = open_c_major_atlas()
+  tab = open_atlas(c_major)
   expect tab.is_visible("108 chords from C major") and tab.count(css(".island")) == 108
   expect tab.texts(css("tbody th"))[..2] == ["major", "minor"]
   expect tab.texts(css("tbody tr:first-child td"))
@@ -23,12 +20,12 @@ test "the map has a button for each reachable chord, under its root" {
 }
 
 test "a chosen chord's route is listed and played, and stops on that chord" {
-  tab = open_c_major_atlas()
+  tab = open_atlas(c_major)
   tab.click("E minor 7, no 5: 1 leap")
   expect tab.is_visible("1 leap to E minor 7, no 5")
   expect leap_lines(tab) == ["Milo over Pip, C → D, E minor 7, no 5"]
   wait(20s)
-  expect chords_heard()[1..] == ["C major", "E minor 7, no 5"]
+  expect chords_heard() == ["C major", "E minor 7, no 5"]
   expect caption(tab) == "The children are on E minor 7, no 5."
   expect tab.name_of(css(".sounding")) == "E minor 7, no 5: 1 leap"
   expect tab.is_disabled("One leap on")
@@ -37,8 +34,7 @@ test "a chosen chord's route is listed and played, and stops on that chord" {
 }
 
 test "every chord in a row is arrived at, in the number of leaps that its button gives" {
-  tab = open_tab("/")
-  tab.set_frame_rate(2)
+  tab = open_slowly_drawn("/")
   tab.click("Atlas")
   for root in 0..12 {
     button = css("tbody tr:nth-child(2) td:nth-of-type({root + 1}) button")
@@ -50,7 +46,7 @@ test "every chord in a row is arrived at, in the number of leaps that its button
 }
 
 test "choosing another chord in mid-route starts again from the start" {
-  tab = open_c_major_atlas()
+  tab = open_atlas(c_major)
   tab.click("D major: 4 leaps")
   wait(4500ms)
   tab.click("C major: 0 leaps")
@@ -68,7 +64,9 @@ test "the chords of the journey are dotted" {
 }
 
 test "a new start drops the route and redraws the map" {
-  tab = open_c_major_atlas()
+  tab = open_tab("/")
+  tab.click("One fewer")
+  tab.click("Atlas")
   tab.click("D major: 4 leaps")
   wait(6s)
   tab.click("Undo")
@@ -88,7 +86,7 @@ test "leaving the atlas goes back to the journey, however far along a route was"
 }
 
 test "a route can become the order of leaps" {
-  tab = open_c_major_atlas()
+  tab = open_atlas(c_major)
   tab.click("D major: 4 leaps")
   route = leap_lines(tab)
   tab.click("Use as the order")
@@ -149,7 +147,7 @@ test "children who can't get anywhere are told so" {
 }
 
 test "the arrow keys cross the sea to the next chord, and Tab has one stop on any map" {
-  tab = open_c_major_atlas()
+  tab = open_atlas(c_major)
   tab.focus("C major: 0 leaps")
   for key in ["left", "up", "right", "right", "left"] { tab.press(key) }
   expect tab.is_focused("D major: 4 leaps") and tab.is_visible("At the start")
@@ -175,7 +173,7 @@ test "a chord at the bottom of the map stays in sight when its route opens" {
 }
 
 test "the map's columns go up from C, and nameless chords come after the divider" {
-  tab = open_c_major_atlas()
+  tab = open_atlas(c_major)
   expect tab.texts(css("thead th")).join(" ") == "Kind of chord C C♯ D E♭ E F F♯ G A♭ A B♭ B"
   expect tab.texts(css(".divider + tr th")) == ["0·1·2"]
 }
@@ -191,7 +189,7 @@ test "a route marks the leap that was made last, and leaves the journey's dots a
 }
 
 test "a route's leap can be pressed, to see it made" {
-  tab = open_c_major_atlas()
+  tab = open_atlas(c_major)
   tab.click("D major: 4 leaps")
   tab.click("Pause")
   tab.click(css(".route li:last-child button"))
@@ -203,8 +201,7 @@ test "a tour ends the route, even if it's the tour that was already planned" {
   tab = open_tab("/")
   tab.click("Atlas")
   tab.click("A minor 7: 1 leap")
-  tab.click("Tours")
-  tab.click(css("[role=menuitem]", showing: "Falling thirds"))
+  choose_tour(tab, "Falling thirds")
   expect tab.is_visible("24 leaps through 24 different chords") and leap_lines(tab) == []
 }
 
@@ -248,8 +245,7 @@ fn wheel_to(tab: BrowserTab, leap: Int, height: Int) {
 test "in a small laptop's window, a route's last leap comes into sight, and the map still works" {
   set_time_limit(120s)
   (width, height) = each((1024, 600), (1093, 525))
-  tab = open_tab("/")
-  tab.set_frame_rate(2)
+  tab = open_slowly_drawn("/")
   tab.resize(width, height)
   tab.click("Atlas")
   tab.click("A♭ open fifth: 6 leaps")

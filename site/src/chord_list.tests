@@ -1,6 +1,7 @@
 import test_tabs { BrowserTab, css, open_tab, wait }
 import ./helpers {
   Listener, chord_shown, chords_heard, chords_listed, handle_of, leap_lines, link_to, move_by_keys,
+  open_slowly_drawn,
 }
 import ./speaker { Speaker }
 
@@ -32,8 +33,7 @@ fn totals(tab: BrowserTab) -> List<Text> {
 }
 
 test "adding a chord says so, stays in the atlas, and leaves its route playing" {
-  tab = open_tab("/")
-  tab.set_frame_rate(2)
+  tab = open_slowly_drawn("/")
   tab.click("Atlas")
   choose(tab, "G major")
   wait(2s)
@@ -106,8 +106,7 @@ test "each change is one step for Undo and Redo, and starts the trip again" {
 }
 
 test "a change in play starts the music again" {
-  tab = open_tab(link_to(four_chords))
-  tab.set_frame_rate(2)
+  tab = open_slowly_drawn(link_to(four_chords))
   tab.click("Play")
   wait(6s)
   tab.click("Come home")

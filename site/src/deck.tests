@@ -1,12 +1,11 @@
-import test_tabs { BrowserTab, css, open_blank_tab, open_tab, wait }
-import ./helpers { Listener, chords_heard, link_to }
+import test_tabs { BrowserTab, css, open_tab, wait }
+import ./helpers { Listener, chords_heard, link_to, open_slowly_drawn, open_with_touch }
 import ./speaker { Speaker }
 
 with test_tabs, Speaker = Listener {}
 
 fn open_with_fifths(address: Str) -> BrowserTab {
-  tab = open_tab(address)
-  tab.set_frame_rate(2)
+  tab = open_slowly_drawn(address)
   tab.type("Bass", "Root and fifth")
   tab
 }
@@ -104,9 +103,7 @@ test "the keyboard reaches Bass after Instrument, and changes it without a sound
 
 test "each sound setting has its words and its room, on a phone or a laptop" {
   set_time_limit(120s)
-  tab = open_blank_tab()
-  if each(true, false) { tab.add_touch_screen() }
-  tab.visit("/")
+  tab = if each(true, false) { open_with_touch("/", 1280, 800) } else { open_tab("/") }
   tab.type("Instrument", "Music box")
   tab.type("Bass", "Root and fifth")
 

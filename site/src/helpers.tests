@@ -1,5 +1,5 @@
 // What the tests share.
-import test_tabs { BrowserTab, css, open_blank_tab }
+import test_tabs { BrowserTab, css, open_blank_tab, open_tab }
 import ./arpeggio
 import ./leaps { Pitch }
 import ./musician { played_for }
@@ -22,13 +22,35 @@ pub fn chords_heard() -> List<Text> {
   })
 }
 
+// Every frame of a wait has to be run, so a test that doesn't watch a leap is quicker with few.
+const slow_frame_rate = 2
+
+pub fn open_slowly_drawn(address: Str) -> BrowserTab {
+  tab = open_tab(address)
+  tab.set_frame_rate(slow_frame_rate)
+  tab
+}
+
+// This is slowly drawn too.
 pub fn open_with_touch(address: Str, width: Int, height: Int) -> BrowserTab {
   tab = open_blank_tab()
   tab.add_touch_screen()
   tab.resize(width, height)
   tab.visit(address)
-  tab.set_frame_rate(2)
+  tab.set_frame_rate(slow_frame_rate)
   tab
+}
+
+// The children have no order of leaps.
+pub fn open_atlas(start: [Int]) -> BrowserTab {
+  tab = open_tab("/?plan={start.map(pitch => "{pitch}").join(".")}")
+  tab.click("Atlas")
+  tab
+}
+
+pub fn choose_tour(tab: BrowserTab, title: Str) {
+  tab.click("Tours")
+  tab.click(css("[role=menuitem]", showing: title))
 }
 
 pub fn chord_shown(tab: BrowserTab) -> Text { tab.texts(css(".chord-name text")).join(" ") }

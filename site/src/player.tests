@@ -1,5 +1,7 @@
 import test_tabs { css, open_tab, wait }
-import ./helpers { Listener, caption, chord_shown, chords_heard, drawn_at, link_to }
+import ./helpers {
+  Listener, caption, chord_shown, chords_heard, drawn_at, link_to, open_slowly_drawn,
+}
 
 with test_tabs, Speaker = Listener {}
 
@@ -138,8 +140,7 @@ test "a route's chord is heard when its last leap is hurried" {
 }
 
 test "whichever control moves the children, and whenever, they're heard where they end up" {
-  tab = open_tab("/?plan=0.4.7-MP.PM")
-  tab.set_frame_rate(2)
+  tab = open_slowly_drawn("/?plan=0.4.7-MP.PM")
   tab.type("Tempo", "60")
   if each(true, false) {
     tab.click("Atlas")
@@ -207,7 +208,7 @@ test "in play, the music goes on from where the leap that's taken back took off"
 test "from any stop of any trip, and however quickly, One leap back undoes One leap on" {
   set_time_limit(120s)
   kind = each(0..4)
-  tab = open_tab(
+  tab = open_slowly_drawn(
     [
       "/?plan=0.4.7-MJ.PM",
       link_to(["C major"]),
@@ -215,7 +216,6 @@ test "from any stop of any trip, and however quickly, One leap back undoes One l
       "/?plan=0.4.7",
     ][kind]
   )
-  tab.set_frame_rate(2)
   if kind == 3 {
     tab.click("Atlas")
     tab.click("D major: 4 leaps")

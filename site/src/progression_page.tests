@@ -1,6 +1,7 @@
 import test_tabs { BrowserTab, css, open_tab, wait }
 import ./helpers {
-  Listener, caption, chord_shown, chords_heard, chords_listed, leap_lines, link_to,
+  Listener, caption, choose_tour, chord_shown, chords_heard, chords_listed, leap_lines, link_to,
+  open_slowly_drawn,
 }
 import ./speaker { Speaker }
 
@@ -8,12 +9,6 @@ with test_tabs, Speaker = Listener {}
 
 const thirds: List<Text> = ["A minor 7", "F major 7", "D minor 7"]
 const four_chords: List<Text> = ["C major", "G major", "A minor", "F major"]
-
-fn open_slowly_drawn(address: Str) -> BrowserTab {
-  tab = open_tab(address)
-  tab.set_frame_rate(2)
-  tab
-}
 
 // Each leap's chord and each mark, in the order that they're listed.
 fn stops_listed(tab: BrowserTab) -> List<Text> { tab.texts(css(".makes, .arrival")) }
@@ -143,8 +138,7 @@ test "the page says when it's the way home that's blocked" {
 test "a tour or a surprise turns to Journey, and keeps the progression" {
   tab = open_tab(link_to(four_chords))
   tab.type("Place in the trip", "15")
-  tab.click("Tours")
-  tab.click(css("[role=menuitem]", showing: each("Falling thirds", "Up the stairs", "Surprise me")))
+  choose_tour(tab, each("Falling thirds", "Up the stairs", "Surprise me"))
   expect tab.is_visible("The order of leaps") and tab.is_visible("Pause")
   expect tab.is_visible("At the start")
   tab.click("Progression")

@@ -1,6 +1,6 @@
 import codec
 import test_tabs { BrowserTab, css, open_tab, wait }
-import ./helpers { Listener, chords_heard, link_to }
+import ./helpers { Listener, choose_tour, chords_heard, link_to, open_slowly_drawn }
 import ./sequencer { Played, Song, read_song }
 import ./speaker { Speaker }
 
@@ -36,8 +36,7 @@ test "a journey is saved once through" {
   tab = open_tab("/")
   thirds = saved(tab).chord_names()
   expect thirds.size == 24 and thirds[0] == "C major 7" and thirds[23] == "E minor 7"
-  tab.click("Tours")
-  tab.click(css("[role=menuitem]", showing: "The long way home"))
+  choose_tour(tab, "The long way home")
   expect saved(tab).markers.size == 560
 }
 
@@ -51,8 +50,7 @@ test "the atlas saves its route, or else the journey, and not the progression" {
 }
 
 test "the file has the chosen pattern and tempo, from the start, and the music goes on" {
-  tab = open_tab("/?plan=0.4.7-MJ")
-  tab.set_frame_rate(2)
+  tab = open_slowly_drawn("/?plan=0.4.7-MJ")
   tab.type("Tempo", "30")
   tab.type("Arpeggio", "Rising")
   tab.click("Play")

@@ -1,7 +1,7 @@
 // Takes random steps on the page and on a plain model of it, which shares no code with the page.
 import random
-import test_tabs { BrowserTab, css, open_tab, wait }
-import ./helpers { Listener, chord_shown, chords_listed }
+import test_tabs { BrowserTab, css, wait }
+import ./helpers { Listener, chord_shown, chords_listed, open_slowly_drawn }
 import ./musician { played_for, read_note }
 import ./plain_trips { Wish, chord_of, obeys, verdict }
 import ./speaker { Speaker }
@@ -260,8 +260,7 @@ fn shuffled_steps(seed: Int) -> List<Step> {
 test "whatever is pressed, the children follow the rules, and what's heard is what's shown" {
   set_time_limit(120s)
   steps = shuffled_steps(each(0..5))
-  tab = open_tab("/?plan=0.4.7-MJ.PM_0.4.9")
-  tab.set_frame_rate(2)
+  tab = open_slowly_drawn("/?plan=0.4.7-MJ.PM_0.4.9")
   plan = ModelPlan { start: [0, 4, 7], order: [(0, 1), (2, 0)], wish: Wish { chords: [[0, 4, 9]] } }
   var model = Model { plan, is_on_progression: true }
   for step in steps {

@@ -1,6 +1,7 @@
 import test_tabs { css, open_tab, wait }
 import ./helpers {
   Listener, caption, chord_shown, chords_heard, handle_of, leap_lines, move_by_keys,
+  open_slowly_drawn,
 }
 import ./names
 import ./speaker { Speaker }
@@ -144,8 +145,7 @@ test "a leap that's added while the music plays is made at once, and the music g
 
 test "a listed leap that's pressed is made at once, and the list holds still" {
   set_time_limit(120s)
-  tab = open_tab("/")
-  tab.set_frame_rate(2)
+  tab = open_slowly_drawn("/")
   tab.type("Tempo", "16")
   tab.type("Place in the trip", each("2", "10", "24"))
   if each(false, true) { tab.click("Play") }

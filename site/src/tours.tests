@@ -1,5 +1,5 @@
 import test_tabs { css, open_tab, wait }
-import ./helpers { Listener, chord_shown }
+import ./helpers { Listener, choose_tour, chord_shown }
 import ./speaker { Speaker }
 
 fn chords_on(tour: Tour) -> List<Text> {
@@ -26,8 +26,7 @@ test "a surprise gives each child a leap" (start: Places, seed: Int) {
 
 test "a tour plays at once, and can be undone" with test_tabs, Speaker = Listener {} {
   tab = open_tab("/")
-  tab.click("Tours")
-  tab.click(css("[role=menuitem]", showing: "Up the stairs"))
+  choose_tour(tab, "Up the stairs")
   wait(2s)
   expect chord_shown(tab) == "E minor 7, no 5" and tab.is_visible("Pause")
   tab.click("Undo")
@@ -38,8 +37,7 @@ test "each surprise is another plan" with test_tabs, Speaker = Listener {} {
   tab = open_tab("/")
   var addresses = Set<Text>()
   for _ in 0..3 {
-    tab.click("Tours")
-    tab.click(css("[role=menuitem]", showing: "Surprise me"))
+    choose_tour(tab, "Surprise me")
     addresses.add(tab.address())
   }
 
