@@ -1,5 +1,6 @@
 import test_tabs { BoundingBox, BrowserTab, css, open_tab, wait }
 import ./helpers { Listener, open_slowly_drawn, open_with_touch }
+import ./sight { Sight }
 
 test "the globe marks the pitches that are stood on, and names their chord" with test_tabs {
   tab = open_tab("/")
@@ -55,12 +56,10 @@ test "pressing things at random never breaks the page" with test_tabs, Speaker =
 }
 
 // Whether the middle of what has the focus is in the window, and under nothing that floats.
-fn is_focus_in_sight(tab: BrowserTab, height: Int) -> Bool {
+fn is_focus_in_sight(tab: BrowserTab, window: (Int, Int)) -> Bool {
   box = tab.bounding_box(css(":focus"))
   middle = BoundingBox { ..box, y: box.y + box.height / 2.0, height: 1.0 }
-  covers = css(":is(.transport, .route):not(:focus-within)")
-  0.0 <= middle.y < F64(height)
-    and (tab.count(covers) == 0 or not tab.bounding_boxes(covers).any(it => it.overlaps(middle)))
+  Sight(tab, window, under: ":is(.transport, .route):not(:focus-within)").shows(middle)
 }
 
 // The second of these is a laptop's window, zoomed to 200%.
@@ -72,14 +71,14 @@ test "at any size, what the keyboard reaches is in sight" with test_tabs, Speake
   tab.focus("Place in the trip")
   while not tab.is_focused("Remove leap 4, Juno over Pip") {
     tab.press("tab")
-    expect is_focus_in_sight(tab, height)
+    expect is_focus_in_sight(tab, (width, height))
   }
 
   tab.click("Atlas")
   tab.press_in("D major: 4 leaps", "enter")
   wait(100ms)
   for key in List.filled(10, "down") + List.filled(10, "up") + List.filled(6, "tab") {
-    expect is_focus_in_sight(tab, height)
+    expect is_focus_in_sight(tab, (width, height))
     tab.press(key)
   }
 }
@@ -93,7 +92,7 @@ test "at any size, the keyboard's way through a progression is in sight"
   tab.focus("Save as MIDI")
   while not tab.is_focused(css(".progression ol li:last-child button")) {
     tab.press("tab")
-    expect is_focus_in_sight(tab, height)
+    expect is_focus_in_sight(tab, (width, height))
   }
 
   expect not tab.overflows_horizontally(css("html"))

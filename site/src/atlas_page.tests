@@ -3,6 +3,7 @@ import ./helpers {
   Listener, caption, choose_tour, chord_shown, chords_heard, leap_lines, open_atlas,
   open_slowly_drawn, open_with_touch,
 }
+import ./sight { Hidden, Sight }
 import ./speaker { Speaker }
 
 with test_tabs, Speaker = Listener {}
@@ -214,31 +215,21 @@ test "in a narrow window, the route doesn't cover the chord that was chosen" {
   expect not tab.bounding_box(css(":focus")).overlaps(tab.bounding_box(css(".route")))
 }
 
-// How many pixels of a leap's line are below what can be seen of the route, and how many above.
-fn hidden_parts(tab: BrowserTab, leap: Int, height: Int) -> (F64, F64) {
-  line = tab.bounding_box(css(".route li:nth-child({leap})"))
-  var top = 0.0, bottom = F64(height)
-  for box in tab.bounding_boxes(css(".panel, .route, .route ol")) {
-    (top, bottom) = (max(top, box.y), min(bottom, box.y + box.height))
-  }
-
-  bar = tab.bounding_box(css(".transport"))
-  if bar.x + bar.width > line.x { bottom = min(bottom, bar.y) }
-  (line.y + line.height - bottom, top - line.y)
+fn hidden_of_leap(tab: BrowserTab, leap: Int, window: (Int, Int)) -> Hidden {
+  sight = Sight(tab, window, under: ".transport", inside: ".panel, .route, .route ol")
+  sight.hidden_parts(tab.bounding_box(css(".route li:nth-child({leap})")))
 }
 
 // Scrolling goes by whole pixels, and lines don't.
-fn is_wholly_in_sight(tab: BrowserTab, leap: Int, height: Int) -> Bool {
-  (below, above) = hidden_parts(tab, leap, height)
-  below < 1.0 and above < 1.0
-}
+fn is_whole(hidden: Hidden) -> Bool { hidden.most() < 1.0 }
 
 // Once the list is at its end, the next turn scrolls whatever it's in.
-fn wheel_to(tab: BrowserTab, leap: Int, height: Int) {
+fn wheel_to(tab: BrowserTab, leap: Int, window: (Int, Int)) {
   for _ in 0..4 {
-    (below, above) = hidden_parts(tab, leap, height)
-    if below < 1.0 and above < 1.0 { return }
-    tab.scroll_by(css(".route ol"), 0.0, if above < 1.0 { below.ceil() } else { -above.ceil() })
+    hidden = hidden_of_leap(tab, leap, window)
+    if is_whole(hidden) { return }
+    down = if hidden.above < 1.0 { hidden.below.ceil() } else { -hidden.above.ceil() }
+    tab.scroll_by(css(".route ol"), 0.0, down)
   }
 }
 
@@ -250,13 +241,13 @@ test "in a small laptop's window, a route's last leap comes into sight, and the 
   tab.click("Atlas")
   tab.click("A♭ open fifth: 6 leaps")
   if each(true, false) {
-    wheel_to(tab, 6, height)
+    wheel_to(tab, 6, (width, height))
   } else {
     tab.focus("Add to progression")
     for _ in 0..6 { tab.press("tab") }
   }
 
-  expect is_wholly_in_sight(tab, 6, height)
+  expect is_whole(hidden_of_leap(tab, 6, (width, height)))
   expect tab.texts(css(".route li:last-child span"))
     == ["Pip over Milo", "C♯ → E♭", "A♭ open fifth"]
   tab.click("A minor 7: 1 leap")
@@ -286,12 +277,12 @@ test "in any window, each of a route's leaps comes wholly into sight, and so doe
   tab.focus("Close")
   for leap in 1..=7 {
     tab.press("tab")
-    expect is_wholly_in_sight(tab, leap, height)
+    expect is_whole(hidden_of_leap(tab, leap, (width, height)))
   }
 
   for leap in [6, 5, 4, 3, 2, 1, 7] {
-    wheel_to(tab, leap, height)
-    expect is_wholly_in_sight(tab, leap, height)
+    wheel_to(tab, leap, (width, height))
+    expect is_whole(hidden_of_leap(tab, leap, (width, height)))
   }
 
   expect not tab.overflows_horizontally(css(".route, .route ol, .leap-line, .makes"))

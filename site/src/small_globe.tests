@@ -1,5 +1,6 @@
 import test_tabs { BrowserTab, css, open_tab, wait }
 import ./helpers { Listener, link_to }
+import ./sight { Sight }
 import ./speaker { Speaker }
 
 with test_tabs, Speaker = Listener {}
@@ -8,14 +9,10 @@ fn rosa(tab: BrowserTab) -> Text? {
   tab.attribute(css(".small-child:has(.child-3)"), "transform")
 }
 
-fn are_children_in_sight(tab: BrowserTab, width: Int, height: Int) -> Bool {
+fn are_children_in_sight(tab: BrowserTab, window: (Int, Int)) -> Bool {
+  sight = Sight(tab, window, under: ".route, .transport button")
   boxes = tab.bounding_boxes(css(".small-child"))
-  boxes.size == 4 and boxes.all(box => {
-    box.width > 5.0
-      and 0.0 <= box.x <= F64(width) - box.width
-      and 0.0 <= box.y <= F64(height) - box.height
-      and not tab.bounding_boxes(css(".route, .transport button")).any(it => it.overlaps(box))
-  })
+  boxes.size == 4 and boxes.all(box => box.width > 5.0 and sight.shows(box))
 }
 
 test "on a phone, the children are seen to leap during a route or a progression" {
@@ -37,10 +34,10 @@ test "on a phone, the children are seen to leap during a route or a progression"
   expect rosa(tab) == "rotate(330.0) translate(0 -70.0)"
   wait(1550ms)
   expect rosa(tab) == "rotate(480.0) translate(0 -88.4)"
-    and are_children_in_sight(tab, width, height)
+    and are_children_in_sight(tab, (width, height))
   wait(500ms)
   expect rosa(tab) == "rotate(270.0) translate(0 -70.0)"
-    and are_children_in_sight(tab, width, height)
+    and are_children_in_sight(tab, (width, height))
   expect not tab.overflows_horizontally(css("html"))
     and not tab.overflows_horizontally(css(".transport"))
 }
