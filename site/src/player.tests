@@ -1,4 +1,4 @@
-import test_tabs { css, open_tab, wait }
+import test_tabs { BrowserTab, css, open_tab, wait }
 import ./helpers {
   Listener, caption, chord_shown, chords_heard, drawn_at, link_to, open_slowly_drawn,
 }
@@ -204,23 +204,24 @@ test "in play, the music goes on from where the leap that's taken back took off"
   expect chords_heard()[batches..] == ["D minor 7", "B♭ major 7"] and tab.is_visible("Leap 4 of 24")
 }
 
-// A journey, a progression that ends, one that goes round, and a route.
+type TripKind = journey | progression | progression_that_goes_round | route
+
+fn open_paused(kind: TripKind) -> BrowserTab {
+  match kind {
+    :journey => open_slowly_drawn("/?plan=0.4.7-MJ.PM")
+    :progression => open_slowly_drawn(link_to(["C major"]))
+    :progression_that_goes_round => open_slowly_drawn(link_to(["C major"], "_home"))
+    :route => {
+      tab = open_slowly_drawn("/?plan=0.4.7")
+      for control in ["Atlas", "D major: 4 leaps", "Pause"] { tab.click(control) }
+      tab
+    }
+  }
+}
+
 test "from any stop of any trip, and however quickly, One leap back undoes One leap on" {
   set_time_limit(120s)
-  kind = each(0..4)
-  tab = open_slowly_drawn(
-    [
-      "/?plan=0.4.7-MJ.PM",
-      link_to(["C major"]),
-      link_to(["C major"], "_home"),
-      "/?plan=0.4.7",
-    ][kind]
-  )
-  if kind == 3 {
-    tab.click("Atlas")
-    tab.click("D major: 4 leaps")
-    tab.click("Pause")
-  }
+  tab = open_paused(each(TripKind.all))
 
   // A leap is in the air for 750 ms.
   gap = each(0ms, 300ms, 749ms, 751ms, 3s)

@@ -236,20 +236,18 @@ fn expected_stops(tab: BrowserTab, model: Model) -> List<List<Int>> {
   stops
 }
 
+fn roll(edit dice: random.Rng) -> Pick { Pick(dice.below(60)) }
+
 // Each kind of step comes three times, in a shuffled order.
 fn shuffled_steps(seed: Int) -> List<Step> {
   var dice = random.new(u64.wrap(seed)), steps = List<Step>()
   for _ in 0..3 {
-    picks = List.filled_by(10, _ => Pick(dice.below(60)))
-    steps.append([
-      :move_child(picks[0], picks[1]),
-      :add_leap(picks[2], picks[3]),
-      :remove_leap(picks[4]),
-    ])
-    steps.append([:one_more, :one_fewer, :undo, :redo, :choose_chord(picks[5])])
-    steps.append([:add_chord(picks[8]), :remove_chord(picks[9]), :open_progression])
+    steps.push(:move_child(roll(edit dice), roll(edit dice)))
+    steps.append([:add_leap(roll(edit dice), roll(edit dice)), :remove_leap(roll(edit dice))])
+    steps.append([:one_more, :one_fewer, :undo, :redo, :choose_chord(roll(edit dice))])
+    steps.append([:add_chord(roll(edit dice)), :remove_chord(roll(edit dice)), :open_progression])
     steps.append([:flip_come_home, :flip_named_only, :flip_bass, :leap_on_and_back])
-    steps.append([:play_or_pause, :leap_on, :slide(picks[6]), :pass_time(picks[7])])
+    steps.append([:play_or_pause, :leap_on, :slide(roll(edit dice)), :pass_time(roll(edit dice))])
   }
 
   dice.shuffle(edit steps)
