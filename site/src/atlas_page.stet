@@ -4,7 +4,6 @@ import ./chords { Chord }
 import ./leap_line { LeapLine }
 import ./names { chord_name }
 import ./plan { Plan, longest_order }
-import ./player
 import ./progression { Progression, most_chords }
 import ./studio
 import ./trips { Trip }
@@ -58,14 +57,7 @@ view Route(route: Trip, on.adopt) {
   <AddToProgression chord={Chord.of(route.end())} key={@name}/>
   <ol>
     for at, leap in route.leaps key at {
-      <li>
-        <LeapLine
-          before={route.stops[at]}
-          leap={leap}
-          is_current={player.position == at + 1}
-          on.click={player.show_leap(at)}
-        />
-      </li>
+      <li><LeapLine index={at} before={route.stops[at]} leap={leap}/></li>
     }
   </ol>
 }

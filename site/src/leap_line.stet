@@ -1,11 +1,19 @@
 // One of a trip's leaps in words: who leaps whom, the note that changes, and the chord it makes.
+// Pressing it makes the leap.
 import ./leaps { Leap, Places }
 import ./names { child_name, pitch_name }
+import ./player
 
-pub view LeapLine(before: Places, leap: Leap, is_current: Bool, ...button) {
+// `index` is the leap's place in the trip on show.
+pub view LeapLine(index: Int, before: Places, leap: Leap) {
   live landed = leaps.after(before, leap)
+  live is_current = player.landed_index == index
 
-  <button class="plain leap-line" aria-current={if is_current { "step" }} ...>
+  <button
+    class="plain leap-line"
+    aria-current={if @is_current { "step" }}
+    on.click={player.show_leap(index)}
+  >
     <span class="who">
       <b class="child-{leap.leaper}">{child_name(leap.leaper)}</b>
       " over "

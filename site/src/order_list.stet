@@ -38,14 +38,8 @@ fn rows_of_round(round: Size) -> List<Row> {
 pub view OrderList() {
   live order = studio.plan.order
 
-  // The latest leap may still be in the air. It and its round are counted from 0.
-  live latest = if player.flight is not none and player.next_index is some(index) {
-    index
-  } else {
-    max(player.position - 1, 0)
-  }
-
-  live round = if @order.is_empty() { 0 } else { @latest / @order.size }
+  // The round is counted from 0.
+  live round = if @order.is_empty() { 0 } else { player.latest_leap.index / @order.size }
   live rows = rows_of_round(@round)
 
   <section tabindex="-1">
@@ -91,12 +85,7 @@ pub view OrderList() {
 
 view OrderRow(row: Row) {
   <div class="order-row">
-    <LeapLine
-      before={row.before}
-      leap={row.leap}
-      is_current={player.position == row.place_in_trip + 1}
-      on.click={player.show_leap(row.place_in_trip)}
-    />
+    <LeapLine index={row.place_in_trip} before={row.before} leap={row.leap}/>
     <button
       class="ghost icon small"
       aria-label="Remove leap {row.place_in_order + 1}, {leap_name(row.leap)}"

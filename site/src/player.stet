@@ -20,7 +20,7 @@ pub live places = studio.trip.stops[@position]
 live is_at_end = @position == studio.trip.leaps.size
 
 // Which of the trip's leaps is next. A trip either stops at its end or goes round again.
-pub live next_index: Int? = if not @is_at_end {
+live next_index: Int? = if not @is_at_end {
   @position
 } else if studio.goes_round and @position > 0 {
   0
@@ -30,6 +30,22 @@ pub live next_index: Int? = if not @is_at_end {
 
 pub live coming: Leap? = @next_index.map(index => studio.trip.leaps[index])
 pub live flight = flight_of(@coming, @flight_progress)
+
+// Which leap brought the children to this stop. Leaps count from 0, so leap 0 lands on stop 1.
+pub live landed_index: Int? = if @position > 0 { @position - 1 } else { none }
+
+// `flown` goes from 0 to 1. A leap takes off from the stop that has its index, except that when a
+// trip goes round, leap 0 takes off from the last.
+pub data LatestLeap { index: Int, took_off_from: Int, flown: F64 }
+
+// The leap that's in the air, or else the last to land. At the start it's leap 0, not yet flown.
+pub live latest_leap = if @flight_progress is some(flown) and @next_index is some(index) {
+  LatestLeap { index, took_off_from: @position, flown }
+} else if @landed_index is some(index) {
+  LatestLeap { index, took_off_from: index, flown: 1.0 }
+} else {
+  LatestLeap { index: 0, took_off_from: 0, flown: 0.0 }
+}
 
 live flight_time = min(@style.bar_length() * 9 / 20, 900ms)
 
@@ -87,9 +103,7 @@ pub fn show_leap(index: Int) {
 }
 
 // A leap that's still in the air counts as made, so it's the one that's taken back.
-pub fn step_back() {
-  go_to(if @flight_progress is none { max(@position - 1, 0) } else { @position })
-}
+pub fn step_back() { go_to(@latest_leap.took_off_from) }
 
 // Makes one leap, and stops there. A leap that's still in the air lands first, and if that was the
 // last, its chord is strummed.

@@ -4,7 +4,6 @@ import ./chord_list { ChordList }
 import ./itinerary { Itinerary }
 import ./leap_line { LeapLine }
 import ./names
-import ./player
 import ./progression { Progression }
 import ./studio
 
@@ -80,12 +79,7 @@ view Stops(itinerary: Itinerary) {
     }
     for at, leap in @trip.leaps key at {
       <li>
-        <LeapLine
-          before={@trip.stops[at]}
-          leap={leap}
-          is_current={player.position == at + 1}
-          on.click={player.show_leap(at)}
-        />
+        <LeapLine index={at} before={@trip.stops[at]} leap={leap}/>
         <Arrivals arrivals={itinerary.arrivals} stop={at + 1}/>
         if studio.progression.comes_home and at + 1 == @trip.leaps.size {
           <p class="arrival"><Icon name={icons.house}/>"Everyone is home"</p>

@@ -39,12 +39,7 @@ live chord_count = Set.of(studio.trip.stops.map(places => Chord.of(places))).siz
 
 pub view Ribbon() {
   live width = max(F64(@leap_count), overhang)
-  live progress = player.flight?.progress
-  live playhead = if @progress is some(flown) {
-    F64(player.next_index else 0) + flown
-  } else {
-    F64(player.position)
-  }
+  live playhead = F64(player.latest_leap.index) + player.latest_leap.flown
 
   <div class="ribbon" class.long={@leap_count > 120}>
     <p>
