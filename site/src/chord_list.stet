@@ -9,17 +9,14 @@ import ./twins { RowId }
 
 data Row { id: RowId<Chord>, turn: Size, name: Text }
 
-var moved_ids: List<RowId<Chord>> = []
+live ids = twins.row_ids(studio.progression.chords)
 
-live ids = twins.ids_for(studio.progression.chords, @moved_ids)
-
-live rows = List.filled_by(@ids.size, turn => {
-  Row { id: @ids[turn], turn, name: names.spell(@ids[turn].item).name() }
+live rows = List.filled_by(@ids.all.size, turn => {
+  Row { id: @ids.all[turn], turn, name: names.spell(@ids.all[turn].item).name() }
 })
 
 fn move_chord(move: sortable.Move<RowId<Chord>>) {
-  @moved_ids = @ids
-  move.apply(edit @moved_ids, id => id)
+  @ids.follow(move)
   studio.change_progression(studio.progression.with_chord_moved(move.from.index, move.to.index))
 }
 

@@ -67,37 +67,35 @@ pub view SoundSettings() {
         on.slide={player.set_style(Style { ..player.style, tempo: value })}
       />
     </label>
-    <label>
-      <span>"Arpeggio"</span>
-      <select
-        aria-label="Arpeggio"
-        value={player.style.pattern}
-        on.change={player.set_style(Style { ..player.style, pattern: value })}
-      >
-        for pattern in Pattern.all { <option value={pattern.name}>{pattern.label}</option> }
-      </select>
-    </label>
-    <label>
-      <span>"Instrument"</span>
-      <select
-        aria-label="Instrument"
-        value={player.style.instrument}
-        on.change={player.set_style(Style { ..player.style, instrument: value })}
-      >
-        for instrument in Instrument.all {
-          <option value={instrument.name}>{instrument.label}</option>
-        }
-      </select>
-    </label>
-    <label>
-      <span>"Bass"</span>
-      <select
-        aria-label="Bass"
-        value={player.style.bass}
-        on.change={player.set_style(Style { ..player.style, bass: value })}
-      >
-        for bass in Bass.all { <option value={bass.name}>{bass.label}</option> }
-      </select>
-    </label>
+    <Choice
+      label="Arpeggio"
+      value={player.style.pattern}
+      on.change={player.set_style(Style { ..player.style, pattern: value })}
+    >
+      for pattern in Pattern.all { <option value={pattern.name}>{pattern.label}</option> }
+    </Choice>
+    <Choice
+      label="Instrument"
+      value={player.style.instrument}
+      on.change={player.set_style(Style { ..player.style, instrument: value })}
+    >
+      for instrument in Instrument.all {
+        <option value={instrument.name}>{instrument.label}</option>
+      }
+    </Choice>
+    <Choice
+      label="Bass"
+      value={player.style.bass}
+      on.change={player.set_style(Style { ..player.style, bass: value })}
+    >
+      for bass in Bass.all { <option value={bass.name}>{bass.label}</option> }
+    </Choice>
   </div>
+}
+
+view Choice(label: Str, children: view(), ...select) {
+  <label>
+    <span>{label}</span>
+    <select aria-label={label} ...>children()</select>
+  </label>
 }

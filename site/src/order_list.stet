@@ -11,13 +11,10 @@ import ./twins { RowId }
 
 data Row { id: RowId<Leap>, leap: Leap, place_in_order: Size, place_in_trip: Size, before: Places }
 
-var moved_ids: List<RowId<Leap>> = []
-
-live ids = twins.ids_for(studio.plan.order, @moved_ids)
+live ids = twins.row_ids(studio.plan.order)
 
 fn move_leap(move: sortable.Move<RowId<Leap>>) {
-  @moved_ids = @ids
-  move.apply(edit @moved_ids, id => id)
+  @ids.follow(move)
   studio.change_plan(studio.plan.with_leap_moved(move.from.index, move.to.index))
 }
 
@@ -26,7 +23,7 @@ fn rows_of_round(round: Size) -> List<Row> {
   List.filled_by(order.size, at => {
     place_in_trip = round * order.size + at
     Row {
-      id: @ids[at],
+      id: @ids.all[at],
       leap: order[at],
       place_in_order: at,
       place_in_trip,
