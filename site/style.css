@@ -1,4 +1,5 @@
 @import "stet/look";
+@import "./floating.css";
 
 @palette { color: #f0b64a; gray: cool }
 
@@ -8,7 +9,6 @@
   --night: #0c1030;
   --cream: #f3e7c9;
   --radius: 10px;
-  --transport-height: 3.75rem; /* On a narrow screen, the playback buttons float at the bottom. */
   --font-heading: "Iowan Old Style", "Palatino Linotype", Palatino, Georgia, "Liberation Serif", serif;
 }
 

@@ -22,7 +22,8 @@ h1 em { font-weight: 400; }
 
 .controls { display: flex; flex-wrap: wrap; gap: 0.5rem 1rem; justify-content: space-between; }
 
-/* On a narrow screen, the panel goes under the globe and the page scrolls. */
+/* On a narrow screen, the panel goes under the globe and the page scrolls. Its end clears the
+   playback bar, which is in floating.css. */
 @media (width < 62rem) {
   main { display: flex; flex-direction: column; gap: 0.75rem; height: auto; max-width: 42rem; padding: 1rem 0.75rem calc(var(--transport-height) + 1.25rem); }
   header { text-align: center; }

@@ -14,11 +14,3 @@ li { margin: 0; }
   .intro, .route { padding-inline: 0.75rem; }
   .route h2 { font-size: 1.05rem; }
 }
-
-/* The route floats over the map, unless that would leave too little of the map to use. */
-@media (width < 62rem) and (height >= 18rem) {
-  .route { position: sticky; bottom: var(--transport-height); z-index: 4; max-height: calc(25vh + 6rem); }
-
-  /* Whatever is scrolled into view stops above the route, at its tallest. */
-  :global(html:has(.route)) { scroll-padding-bottom: calc(25vh + 6.25rem + var(--transport-height)); }
-}

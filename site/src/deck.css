@@ -31,26 +31,9 @@
   .tempo { width: 6.9rem; white-space: nowrap; }
 }
 
-/* The globe scrolls out of sight on a narrow screen, so Pause stays within reach. */
+/* On a narrow screen, the playback buttons are a bar. floating.css places it. */
 @media (width < 62rem) {
-  .transport {
-    position: fixed;
-    inset: auto 0 0;
-    z-index: 5;
-    justify-content: center;
-    gap: min(0.9rem, 2.5vw);
-    height: var(--transport-height);
-    border-top: 1px solid var(--border);
-    background: var(--night);
-  }
-
-  /* Whatever is scrolled into view stops above those buttons. */
-  :global(html) { scroll-padding-bottom: calc(var(--transport-height) + 0.25rem); }
-
-  /* So do notices. They pile upward from there, or else too many would spill down over the buttons. */
-  :global(.toasts) { --toasts-inset: auto 1rem calc(var(--transport-height) + 0.75rem) auto; }
-  :global(.toasts:popover-open) { display: flex; flex-direction: column-reverse; }
-
+  .transport { justify-content: center; gap: min(0.9rem, 2.5vw); border-top: 1px solid var(--border); background: var(--night); }
   .caption { min-height: 3em; align-content: center; font-size: 1.05rem; }
 }
 

@@ -4,5 +4,4 @@ polygon { fill: rgb(10 14 44 / 0.5); stroke: var(--cream); stroke-linejoin: roun
 
 @media (width < 62rem) {
   .small-globe { display: block; }
-  :global(html:has(.small-globe)) { --transport-height: clamp(3.75rem, 12vh, 5.75rem); }
 }
