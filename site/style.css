@@ -8,6 +8,7 @@
   color-scheme: dark;
   --night: #0c1030;
   --cream: #f3e7c9;
+  --gold: #ffd98a;
   --radius: 10px;
   --font-heading: "Iowan Old Style", "Palatino Linotype", Palatino, Georgia, "Liberation Serif", serif;
 }

@@ -35,7 +35,7 @@ td:empty::before { content: "~"; color: #313c7a; }
 
 /* The tints run from warm sand nearby to deep water far away. */
 .away-0 { --tint: #ffffff; }
-.away-1 { --tint: #ffd98a; }
+.away-1 { --tint: var(--gold); }
 .away-2 { --tint: #b9dd8c; }
 .away-3 { --tint: #62c3a6; }
 .away-4 { --tint: #2b7aa3; --ink: white; }
@@ -44,7 +44,7 @@ td:empty::before { content: "~"; color: #313c7a; }
 
 .island:hover { filter: brightness(1.15); }
 .island[aria-pressed="true"] { background: #ff8a7a; color: var(--night); }
-.sounding { z-index: 1; box-shadow: 0 0 0 2px var(--card), 0 0 0 4px white, 0 0 14px 4px rgb(255 217 138 / 0.7); }
+.sounding { z-index: 1; box-shadow: 0 0 0 2px var(--card), 0 0 0 4px white, 0 0 14px 4px color-mix(in srgb, var(--gold) 70%, transparent); }
 
 .visited::after {
   content: "";

@@ -57,7 +57,7 @@ view Route(route: Trip, on.adopt) {
   <AddToProgression chord={Chord.of(route.end())} key={@name}/>
   <ol>
     for at, leap in route.leaps key at {
-      <li><LeapLine index={at} before={route.stops[at]} leap={leap}/></li>
+      <li><LeapLine index={at} before={route.stops[at]} leap={leap} keeps_note={true}/></li>
     }
   </ol>
 }

@@ -6,7 +6,7 @@ text { text-anchor: middle; }
 .taken .disc { fill: var(--cream); }
 .pitch.taken text { fill: var(--night); }
 
-.halo { fill: #ffd98a; opacity: 0; transition: opacity 0.7s, scale 0.7s; }
+.halo { fill: var(--gold); opacity: 0; transition: opacity 0.7s, scale 0.7s; }
 .ringing .halo { opacity: 0.55; scale: 1.6; transition-duration: 0.06s; }
 
 .chord {

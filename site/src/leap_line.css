@@ -18,15 +18,16 @@
 .who b { color: var(--child); }
 .makes { overflow: hidden; color: var(--cream); font: 1.05rem var(--font-heading); text-align: end; text-overflow: ellipsis; }
 
-@media (width < 30rem), (62rem <= width < 75rem) {
+/* A phone has no room for the note. */
+@media (width < 30rem) {
   .leap-line { grid-template-columns: auto 1fr; }
   .note { display: none; }
 }
 
-/* A route's lines have nothing beside them, so in a small laptop's panel the note still fits. */
+/* A small laptop's panel has little, so there a line has to ask to keep it. */
 @media (62rem <= width < 75rem) {
-  :global(.route) .leap-line { grid-template-columns: 8rem 4.5rem 1fr; }
-  :global(.route) .note { display: block; }
+  .leap-line:not(.keeps-note) { grid-template-columns: auto 1fr; }
+  .leap-line:not(.keeps-note) .note { display: none; }
 }
 
 @media (forced-colors: active) {

@@ -4,13 +4,15 @@ import ./leaps { Leap, Places }
 import ./names { child_name, pitch_name }
 import ./player
 
-// `index` is the leap's place in the trip on show.
-pub view LeapLine(index: Int, before: Places, leap: Leap) {
+// `index` is the leap's place in the trip on show. A line that `keeps_note` shows the note that
+// changes even in a small laptop's panel.
+pub view LeapLine(index: Int, before: Places, leap: Leap, keeps_note: Bool = false) {
   live landed = leaps.after(before, leap)
   live is_current = player.landed_index == index
 
   <button
     class="plain leap-line"
+    class.keeps-note={keeps_note}
     aria-current={if @is_current { "step" }}
     on.click={player.show_leap(index)}
   >

@@ -31,7 +31,7 @@ path { fill: none; stroke: var(--child); vector-effect: non-scaling-stroke; }
   width: 3px;
   border-radius: 2px;
   background: var(--cream);
-  box-shadow: 0 0 10px 2px rgb(255 217 138 / 0.6);
+  box-shadow: 0 0 10px 2px color-mix(in srgb, var(--gold) 60%, transparent);
   translate: -50%;
 }
 
