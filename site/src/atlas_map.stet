@@ -4,6 +4,7 @@ import extra/data_table
 import ./chart { Island, Spot }
 import ./chords { Chord }
 import ./leaps { Pitch, pitch_count }
+import ./map_focus
 import ./names
 import ./player
 import ./stage
@@ -22,16 +23,16 @@ live chosen = studio.route.map(route => Chord.of(route.end()))
 // There are hundreds of buttons, so Tab stops at only one of them, and the arrows go to the rest.
 var last_focused: Spot? = none
 
-live tab_stop = if @last_focused is some(spot) and chart.has_island(@latitudes, spot) {
+live tab_stop = if @last_focused is some(spot) and map_focus.has_island(@latitudes, spot) {
   spot
 } else {
-  chart.first_spot(@latitudes)
+  map_focus.first_spot(@latitudes)
 }
 
 fn move_focus(from: Spot, event: KeyEvent) {
   if event.alt or event.meta or not event.key.starts_with("Arrow") { return }
   event.prevent_default()
-  to = chart.next_spot(@latitudes, from, event.key) else return
+  to = map_focus.next_spot(@latitudes, from, event.key) else return
   Window.focus("island-{to.row}-{to.root}")
 }
 

@@ -26,14 +26,14 @@ pub view AtlasPage(on.adopt) {
   <AtlasMap/>
   <section class="route" aria-label="Route" tabindex="-1">
     if studio.route is some(route) {
-      <Route route={route} on.adopt={on.adopt()}/>
+      <RouteDetails route={route} on.adopt={on.adopt()}/>
     } else {
       <p class="muted">"Choose a chord, and the children take a shortest way there."</p>
     }
   </section>
 }
 
-view Route(route: Trip, on.adopt) {
+view RouteDetails(route: Trip, on.adopt) {
   live name = chord_name(route.end())
 
   fn adopt() {

@@ -10,7 +10,7 @@ import ./progression { Progression, most_chords }
 import ./sketch { Sketch }
 
 pub fn write_sketch(sketch: Sketch) -> Text {
-  var parts: List<Text> = [write(sketch.plan)]
+  var parts: List<Text> = [write_plan(sketch.plan)]
   for chord in sketch.progression.chords { parts.push(write_pitches(chord.pitches())) }
   if sketch.progression.comes_home { parts.push("home") }
   if sketch.progression.is_named_only { parts.push("named") }
@@ -36,17 +36,17 @@ pub fn read_sketch(text: Str) -> Sketch? {
     is_named_only: without_named is not none,
   }
 
-  Sketch { plan: try read(plan_text), progression }
+  Sketch { plan: try read_plan(plan_text), progression }
 }
 
-pub fn write(plan: Plan) -> Text {
+pub fn write_plan(plan: Plan) -> Text {
   start = write_pitches(plan.start)
   if plan.order.is_empty() { return start }
   "{start}-{plan.order.map(leap => initial(leap.leaper) + initial(leap.over)).join(".")}"
 }
 
 // Returns none unless all of the text makes a plan that the page allows.
-pub fn read(text: Str) -> Plan? {
+pub fn read_plan(text: Str) -> Plan? {
   claim never panics  // Anyone can send a link, with anything in it.
 
   (start_text, order_text) = text.cut('-')

@@ -1,11 +1,11 @@
 test "a plan is written as its pitches and initials" {
-  expect write(Plan { start: [0, 11, 7], order: [Leap { leaper: 2, over: 0 }] }) == "0.11.7-PM"
+  expect write_plan(Plan { start: [0, 11, 7], order: [Leap { leaper: 2, over: 0 }] }) == "0.11.7-PM"
 }
 
 test "every plan reads back as it was written" (start: Places, any_leaps: List<Leap>) {
   order = any_leaps.filter(leap => leap.fits(start.size))
   plan = Plan { start, order: order[..min(order.size, longest_order)] }
-  expect read(write(plan)) == plan
+  expect read_plan(write_plan(plan)) == plan
 }
 
 test "text that isn't an allowed plan is refused" {
@@ -21,7 +21,7 @@ test "text that isn't an allowed plan is refused" {
     "0.4.7-é",
     too_long,
   ] {
-    expect read(text) is none and read_sketch(text) is none
+    expect read_plan(text) is none and read_sketch(text) is none
   }
 }
 

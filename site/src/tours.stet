@@ -3,7 +3,7 @@ import random
 import ./chords { Chord }
 import ./leaps { Leap, Places }
 import ./links
-import ./names { familiar_shapes }
+import ./names { familiar_shapes, is_named }
 import ./plan { Plan }
 import ./trips { Trip }
 
@@ -16,7 +16,9 @@ pub table Tour | title: Str          | summary: Str                             
   long_way     | "The long way home" | "Seven leaps unfold into 560"             | "0.2.4.7.9-MR.MT.RJ.JP.PT.TM.TP"
 }
 
-pub fn Tour.plan(self) -> Plan { links.read(@link) else panic("a tour's link can't be read") }
+pub fn Tour.plan(self) -> Plan {
+  links.read_plan(@link) else panic("a tour's link can't be read")
+}
 
 // Most orders soon wander into clusters, so this makes up several and keeps the most tuneful.
 pub fn surprise(child_count: Int, seed: Int) -> Plan {
@@ -42,5 +44,5 @@ fn shuffled_order(edit dice: random.Rng, child_count: Int) -> List<Leap> {
 // How many different chords with a name there are in the first four rounds.
 fn tunefulness(plan: Plan) -> Int {
   chords = Trip.along(plan.start, plan.order.repeat(4)).stops.map(places => Chord.of(places))
-  Set.of(chords.filter(chord => names.spell(chord).shape.title is not none)).size
+  Set.of(chords.filter(is_named)).size
 }
