@@ -81,22 +81,22 @@ test("an arpeggio rolls in time, over its root, and a leap lands with a chime", 
   const start = sound.timeStruck(keyNamed("C4"), 1)
   assert.ok(1 <= start && start <= 1.05, `the first note came at ${start} s`)
 
-  const beats = tune.map((_, beat) => start + (beat * 3) / 8)
-  assert.deepEqual(beats.map(time => keyName(sound.keyStruckAt(time, keyNamed("G3")))), tune)
-  for (const [beat, time] of beats.entries()) {
-    const late = sound.timeStruck(keyNamed(tune[beat]), time) - time
-    assert.ok(Math.abs(late) <= 0.02, `beat ${beat + 1} is ${late} s late`)
+  const eighths = tune.map((_, eighth) => start + (eighth * 3) / 8)
+  assert.deepEqual(eighths.map(time => keyName(sound.keyStruckAt(time, keyNamed("G3")))), tune)
+  for (const [eighth, time] of eighths.entries()) {
+    const late = sound.timeStruck(keyNamed(tune[eighth]), time) - time
+    assert.ok(Math.abs(late) <= 0.02, `eighth note ${eighth + 1} is ${late} s late`)
   }
 
   const bass = from => keyName(sound.between(from, from + 2).loudestKey(21, keyNamed("E3")))
-  assert.deepEqual([bass(beats[0]), bass(beats[8])], ["C3", "E2"])
+  assert.deepEqual([bass(eighths[0]), bass(eighths[8])], ["C3", "E2"])
 
   // The tune's A♭3 has a faint overtone on this key, so the chime has to be stronger than that.
-  const chime = sound.between(beats[8], beats[9]).strength(keyNamed("A♭5"))
-  assert.equal(keyName(sound.keyStruckAt(beats[8], keyNamed("E5"))), "A♭5")
+  const chime = sound.between(eighths[8], eighths[9]).strength(keyNamed("A♭5"))
+  assert.equal(keyName(sound.keyStruckAt(eighths[8], keyNamed("E5"))), "A♭5")
   assert.ok(chime > audible / 2, `the chime's strength is ${chime}`)
   for (const side of ["left", "right"]) {
-    assert.ok(beats.every(time => sound.ear(side).between(time, time + 0.1).peak() > audible), side)
+    assert.ok(eighths.every(time => sound.ear(side).between(time, time + 0.1).peak() > audible), side)
   }
 })
 
@@ -221,7 +221,7 @@ test("after a laptop's sleep, the music goes on with the next bar and doesn't ru
 
   // Milo takes off on waking, and is in the air for 0.9 s.
   const tune = "A♭3 E4 G4 B4 D5 B4 G4 E4".split(" ")
-  const heard = tune.map((_, beat) => sound.keyStruckAt(3 + (beat * 3) / 8, keyNamed("G3")))
+  const heard = tune.map((_, eighth) => sound.keyStruckAt(3 + (eighth * 3) / 8, keyNamed("G3")))
   assert.deepEqual(heard.map(keyName), tune)
 })
 

@@ -1,7 +1,8 @@
 // Turns the children's places into a bar of notes.
 import ./leaps { Pitch, Places }
 
-pub const beats_in_bar = 8
+// A bar is in 4/4, and the arpeggio moves in eighth notes.
+pub const eighths_in_bar = 8
 
 // The arpeggio climbs a ladder of five notes, with a rung for each child. If there are fewer than
 // five children, some have a second rung, higher up.
@@ -39,9 +40,9 @@ pub fn ladder(places: Places) -> List<Key> {
   List.filled_by(5, rung => key_from(50 + 5 * rung, places[rung % places.size])).sorted()
 }
 
-// The key for each beat of the bar.
+// The key for each eighth note of the bar.
 pub fn arpeggio(places: Places, pattern: Pattern) -> List<Key> {
-  claim result.size == beats_in_bar
+  claim result.size == eighths_in_bar
 
   // Nothing outside the chord is played, and every child is heard.
   claim every key in result { places.has(pitch_of(key)) }

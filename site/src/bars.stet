@@ -1,5 +1,5 @@
 // Writes a trip out as bars of music, to be saved.
-import ./arpeggio { Key, beats_in_bar, pitch_of }
+import ./arpeggio { Key, eighths_in_bar, pitch_of }
 import ./bass { bass_line }
 import ./leaps { Pitch, Places }
 import ./names
@@ -8,26 +8,26 @@ import ./trips { Trip }
 
 pub const ticks_per_quarter = 480
 pub const ticks_per_bar = 4 * ticks_per_quarter
-const ticks_per_beat = ticks_per_bar / beats_in_bar
+const ticks_per_eighth = ticks_per_bar / eighths_in_bar
 
-// Each tone of a part begins as the one before it ends.
-pub data Tone { key: Key, ticks: Int } where 0 < ticks <= ticks_per_bar
+// Each note of a part begins as the one before it ends.
+pub data SavedNote { key: Key, ticks: Int } where 0 < ticks <= ticks_per_bar
 
 pub type Bar {
   pub readonly chord_name: Text,
-  pub readonly arpeggio: List<Tone>,
-  pub readonly bass: List<Tone>,
+  pub readonly arpeggio: List<SavedNote>,
+  pub readonly bass: List<SavedNote>,
 }
   // Both parts fill the bar exactly, so no note runs into the next.
-  claim @arpeggio.sum(tone => tone.ticks) == ticks_per_bar
-  claim @bass.sum(tone => tone.ticks) == ticks_per_bar
+  claim @arpeggio.sum(note => note.ticks) == ticks_per_bar
+  claim @bass.sum(note => note.ticks) == ticks_per_bar
 
 // Whether the bar has all of these pitches, and no others.
 spec fn Bar.sounds_just(self, places: Places) -> Bool {
-  (every tone in @bass { places.has(pitch_of(tone.key)) })
-    and (every tone in @arpeggio { places.has(pitch_of(tone.key)) })
+  (every note in @bass { places.has(pitch_of(note.key)) })
+    and (every note in @arpeggio { places.has(pitch_of(note.key)) })
     and every pitch in places {
-      any tone in @arpeggio { pitch_of(tone.key) == pitch }
+      any note in @arpeggio { pitch_of(note.key) == pitch }
     }
 }
 
@@ -53,12 +53,12 @@ fn bar_of(places: Places, style: Style) -> Bar {
 
 // Each part's keys share the bar evenly.
 fn Bar.new(chord_name: Text, arpeggio: [Key], bass: [Key]) -> Bar {
-  require arpeggio.size == beats_in_bar and bass.size is 1 | 2
+  require arpeggio.size == eighths_in_bar and bass.size is 1 | 2
 
   Bar {
     chord_name,
-    arpeggio: arpeggio.map(key => Tone { key, ticks: ticks_per_beat }),
-    bass: bass.map(key => Tone { key, ticks: ticks_per_bar / bass.size }),
+    arpeggio: arpeggio.map(key => SavedNote { key, ticks: ticks_per_eighth }),
+    bass: bass.map(key => SavedNote { key, ticks: ticks_per_bar / bass.size }),
   }
 }
 
@@ -81,6 +81,6 @@ pub proof fn the_saved_bass_is_the_played_bass(
   claim every at, note in played {
     note.key == saved[at].key
       and note.delay
-        == downbeat + style.beat_length() * (saved[..at].sum(tone => tone.ticks) / ticks_per_beat)
+        == downbeat + style.eighth_length() * (saved[..at].sum(it => it.ticks) / ticks_per_eighth)
   }
 }

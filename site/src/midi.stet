@@ -1,5 +1,5 @@
 // Writes bars as a standard MIDI file of format 1. Its first track has the tempo and the markers.
-import ./bars { Bar, Tone, ticks_per_bar, ticks_per_quarter }
+import ./bars { Bar, SavedNote, ticks_per_bar, ticks_per_quarter }
 import ./score { Tempo }
 
 const note_off = 0x80
@@ -44,11 +44,11 @@ fn conductor(bars: [Bar], tempo: Tempo) -> List<u8> {
   track
 }
 
-fn part(name: Str, channel: u8, tones: [Tone]) -> List<u8> {
+fn part(name: Str, channel: u8, notes: [SavedNote]) -> List<u8> {
   var track = quantity(0) + meta(:track_name, name) + quantity(0)
-  for tone in tones {
-    track += [note_on | channel, u8(tone.key), velocity] + quantity(tone.ticks)
-    track += [note_off | channel, u8(tone.key), velocity] + quantity(0)
+  for note in notes {
+    track += [note_on | channel, u8(note.key), velocity] + quantity(note.ticks)
+    track += [note_off | channel, u8(note.key), velocity] + quantity(0)
   }
 
   track

@@ -60,10 +60,10 @@ test "each bar that's read back has its stop's pitches, on the keys that the pag
       == chord_of(places.map(pitch => Int(pitch)))
 
     heard = score.bar(places, none, style, 0s)
-    expect sounding[..8] == List.filled_by(8, beat => Played {
-      key: heard[beat].key,
-      from: from + beat,
-      until: from + beat + 1,
+    expect sounding[..8] == List.filled_by(8, eighth => Played {
+      key: heard[eighth].key,
+      from: from + eighth,
+      until: from + eighth + 1,
     })
 
     expect sounding[8..] == match style.bass {
@@ -75,7 +75,7 @@ test "each bar that's read back has its stop's pitches, on the keys that the pag
     }
 
     expect heard[8..].map(note => note.delay)
-      == sounding[8..].map(note => style.beat_length() * (note.from - from))
+      == sounding[8..].map(note => style.eighth_length() * (note.from - from))
     expect song.markers[bar] == (from, names.chord_name(places).replace("♯", "#").replace("♭", "b"))
   }
 }

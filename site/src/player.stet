@@ -119,7 +119,7 @@ action hop() {
   _ = await leap_and_land(Clock.monotonic() + @flight_time)
 }
 
-// A child takes off near the end of each bar, so as to land on the first beat of the next.
+// A child takes off near the end of each bar, so as to land as the next begins.
 action play(leaps_at_once: Bool = false) {
   restart if running
 
@@ -183,7 +183,7 @@ action follow_arpeggio(style: Style) {
 
   for key in arpeggio.arpeggio(@places, style.pattern) {
     @ringing = arpeggio.pitch_of(key)
-    await sleep(style.beat_length())
+    await sleep(style.eighth_length())
   }
 
   @ringing = none

@@ -1,5 +1,5 @@
 // Says which notes are played for a chord, and when.
-import ./arpeggio { Key, Pattern, beats_in_bar, key_from, pitch_of }
+import ./arpeggio { Key, Pattern, eighths_in_bar, key_from, pitch_of }
 import ./bass { Bass, bass_line }
 import ./leaps { Pitch, Places }
 import ./speaker { Instrument, Note }
@@ -16,7 +16,7 @@ pub data Style {
 
 pub fn Style.bar_length(self) -> Duration { 1m / @tempo }
 
-pub fn Style.beat_length(self) -> Duration { @bar_length() / beats_in_bar }
+pub fn Style.eighth_length(self) -> Duration { @bar_length() / eighths_in_bar }
 
 // Whether every note is on a pitch that a child stands on, and every child's pitch has a note.
 spec fn sounds_just(notes: [Note], places: Places) -> Bool {
@@ -30,26 +30,26 @@ pub fn bar(places: Places, landed_on: Pitch?, style: Style, delay: Duration) -> 
   proved require if landed_on is some(pitch) { places.has(pitch) }
   claim sounds_just(result, places)
 
-  // The bass strikes as the bar begins, and any second note comes four of its eight beats later.
+  // The bass strikes as the bar begins, and any second note comes four eighth notes later.
   spec struck = result.filter(note => note.voice == :bass)
   claim struck.map(note => note.key) == bass_line(places, style.bass)
   claim struck[0].delay == delay
-  claim if style.bass is :root_and_fifth { struck[1].delay == delay + style.beat_length() * 4 }
+  claim if style.bass is :root_and_fifth { struck[1].delay == delay + style.eighth_length() * 4 }
 
   var notes = List<Note>()
-  for beat, key in arpeggio.arpeggio(places, style.pattern) {
+  for eighth, key in arpeggio.arpeggio(places, style.pattern) {
     notes.push(Note {
       key,
       voice: :lead(style.instrument),
-      delay: delay + style.beat_length() * beat,
+      delay: delay + style.eighth_length() * eighth,
     })
   }
 
   prove notes.filter(note => note.voice == :bass).is_empty()
   bass_keys = bass_line(places, style.bass)
   for at, key in bass_keys {
-    beat = at * beats_in_bar / bass_keys.size
-    notes.push(Note { key, voice: :bass, delay: delay + style.beat_length() * beat })
+    eighth = at * eighths_in_bar / bass_keys.size
+    notes.push(Note { key, voice: :bass, delay: delay + style.eighth_length() * eighth })
   }
 
   if landed_on is some(pitch) {

@@ -1,6 +1,6 @@
 import ./chords { Chord }
 
-test "a bar has eight even beats over the chord's root, and chimes the note that was landed on" {
+test "a bar has even eighth notes over the chord's root, and chimes the note that was landed on" {
   notes = bar([0, 4, 7, 9], 7, Style { tempo: 30, instrument: :marimba }, 1s)
   lead = notes.filter(note => note.voice == :lead(:marimba))
   expect lead.map(note => note.delay.ms()) == [1000, 1250, 1500, 1750, 2000, 2250, 2500, 2750]
@@ -16,7 +16,7 @@ test "the fifth comes halfway through the bar, with the arpeggio's fifth note" {
     Note { key: 52, voice: :bass, delay: notes[4].delay },
   ]
 
-  // Each of the four beats is rounded down to a whole microsecond.
+  // Each of the four eighth notes is rounded down to a whole microsecond.
   expect (notes[9].delay.float_seconds() - 1.0 - 30.0 / F64(tempo)).abs() < 4e-6
 }
 
