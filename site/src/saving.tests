@@ -14,6 +14,29 @@ fn saved(tab: BrowserTab) -> Song {
   read_song(files[before].body)
 }
 
+test "the steps in README.md give the chords that it names" {
+  tab = open_slowly_drawn("/")
+  tab.click("Play")
+  wait(5s)
+  expect chords_heard() == ["C major 7", "A minor 7", "F major 7", "D minor 7"]
+  expect tab.is_visible("Leap 3 of 24")
+
+  tab.click("Atlas")
+  tab.click("G major 7: 2 leaps")
+  wait(10s)
+  expect chords_heard()[4..] == ["C major 7", "E minor 7", "G major 7"]
+
+  for control in ["Add to progression", "Progression", "Come home", "Named chords only"] {
+    tab.click(control)
+  }
+
+  batches = chords_heard().size
+  tab.click("Play")
+  wait(13s)
+  round: List<Text> = ["C major 7", "E minor 7", "G major 7", "E minor 7"]
+  expect chords_heard()[batches..][..8] == round.repeat(2) and saved(tab).chord_names() == round
+}
+
 test "one chord saves as two bars, with Come home or without" {
   song = saved(open_tab(link_to(["A minor 7"], each("", "_home"))))
   expect song.microseconds_a_quarter == [416_667]  // That's 144 quarter notes a minute.
